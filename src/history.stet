@@ -1,0 +1,90 @@
+// A group of drives as time passes. Faults are given to it in order, and it runs the rebuilds and
+// scrubs that fall between them.
+import ./group { Group, Stripe }
+import ./model { Model }
+import ./pieces { Drive }
+
+pub type FaultKind = failure | damage
+
+// A failure takes the drive's piece of every stripe, so its `stripe` is ignored.
+pub data Fault { time: F64, kind: FaultKind, drive: Drive, stripe: Stripe = 0 }
+
+// How a stripe was lost. It had used up its parity on some missing and some damaged pieces, and
+// then came one more fault.
+pub data Cause { missing: Int, damaged: Int, last: FaultKind }
+
+pub data Loss { stripe: Stripe, cause: Cause }
+
+data Rebuild { drive: Drive, ends: F64 }
+
+pub type History {
+  model: Model,
+  group: Group,
+  // They all take equally long, so the first to start is the first to end.
+  rebuilds: Deque<Rebuild>,
+  next_scrub: F64,
+  pub readonly last_repair: F64,  // All damage from before this time has been repaired.
+}
+
+pub fn History.new(model: Model) -> History {
+  History {
+    model,
+    group: Group.new(model.parity),
+    rebuilds: Deque(),
+    next_scrub: model.scrub_interval,
+    last_repair: 0.0,
+  }
+}
+
+// Goes back to a healthy group at time 0, and keeps the memory for the next trial.
+pub fn History.restart(edit self) {
+  while @rebuilds.pop_front() is some(rebuild) { @group.finish_rebuild(rebuild.drive) }
+  @group.scrub()
+  @next_scrub = @model.scrub_interval
+  @last_repair = 0.0
+}
+
+pub type Outcome =
+  | no_change  // The piece was already missing, or was damaged for a second time.
+  | survived
+  | lost(Loss)
+
+// After a loss, the history has to be restarted.
+pub fn History.apply(edit self, fault: Fault) -> Outcome {
+  @repair_until(fault.time)
+  if @group.is_missing(fault.drive) { return :no_change }
+
+  match fault.kind {
+    :failure => {
+      @rebuilds.push_back(Rebuild { drive: fault.drive, ends: fault.time + @model.rebuild_time })
+      stripe = @group.fail_drive(fault.drive) else return :survived
+      @loss(stripe, @rebuilds.size - 1, :failure)
+    }
+    :damage => {
+      if @group.is_damaged(fault.stripe, fault.drive) { return :no_change }
+      if not @group.damage_piece(fault.stripe, fault.drive) { return :survived }
+      @loss(fault.stripe, @rebuilds.size, :damage)
+    }
+  }
+}
+
+// Each fault spoils at most one piece of a stripe, so before this one exactly `parity` were bad.
+fn History.loss(self, stripe: Stripe, missing: Int, last: FaultKind) -> Outcome {
+  :lost(Loss { stripe, cause: Cause { missing, damaged: @model.parity - missing, last } })
+}
+
+fn History.repair_until(edit self, time: F64) {
+  while @rebuilds.first() is some(rebuild) and rebuild.ends <= time {
+    @group.finish_rebuild(rebuild.drive)
+    @last_repair = rebuild.ends
+    @rebuilds.pop_front()
+  }
+
+  // Only the latest scrub matters, so a quiet year of daily scrubs is one step.
+  if @next_scrub <= time {
+    scrubs = (time / @model.scrub_interval).floor()
+    @group.scrub()
+    @last_repair = max(@last_repair, scrubs * @model.scrub_interval)
+    @next_scrub = (scrubs + 1.0) * @model.scrub_interval
+  }
+}
