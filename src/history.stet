@@ -13,6 +13,8 @@ pub data Fault { time: F64, kind: FaultKind, drive: Drive, stripe: Stripe = 0 }
 // then came one more fault.
 pub data Cause { missing: Int, damaged: Int, last: FaultKind }
 
+pub fn Cause.has_damage(self) -> Bool { @damaged > 0 or @last == :damage }
+
 pub data Loss { stripe: Stripe, cause: Cause }
 
 data Rebuild { drive: Drive, ends: F64 }

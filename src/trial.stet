@@ -1,5 +1,6 @@
 // One simulated life of a group.
 import random { Rng }
+import ./forcing { Forcing, forced_stripe }
 import ./history { Cause, Fault, History, Loss }
 import ./model { Model }
 
@@ -9,6 +10,41 @@ pub fn natural_trial(model: Model, edit history: History, edit rng: Rng) -> Caus
   var next_time = wait_for_fault(model, edit rng)
   loss = try play_until(model.years, model, edit next_time, edit history, edit rng)
   loss.cause
+}
+
+// Plays a forced chain of faults among the natural ones, and returns its cause if the group's first
+// loss is blamed on exactly that chain. A loss with any other fault in it belongs to another chain,
+// which has its own share of the weight. `chain` is scratch space.
+pub fn forced_trial(
+  model: Model,
+  forcing: Forcing,
+  edit chain: List<Fault>,
+  edit history: History,
+  edit rng: Rng,
+) -> Cause? {
+  cause = try forcing.draw(edit chain, edit rng)
+  history.restart()
+  var next_time = wait_for_fault(model, edit rng), first_damage = F64.infinity()
+  for at, fault in chain {
+    if play_until(fault.time, model, edit next_time, edit history, edit rng) is not none {
+      return none
+    }
+
+    if fault.kind == :damage { first_damage = min(first_damage, fault.time) }
+    match history.apply(fault) {
+      :no_change => return none
+      :survived => {}
+      :lost(loss) => {
+        // No forced failure has had time to be rebuilt. So if no forced damage was repaired either,
+        // the chain accounts for all of the forced stripe's bad pieces.
+        is_whole = at == chain.size - 1 and history.last_repair <= first_damage
+        is_blamed = loss.stripe == forced_stripe or not cause.has_damage()
+        return if is_whole and is_blamed and loss.cause == cause { cause } else { none }
+      }
+    }
+  }
+
+  none
 }
 
 // Plays the natural faults that come before `end`, and stops at a loss.

@@ -2,7 +2,7 @@ import random
 import ./history { FaultKind }
 import ./reference { PlainCause, busy_model }
 
-const trials = 40_000
+const trials = 200_000
 
 // Each trial's cause, if it counted.
 fn causes_of(model: Model, trial: fn(edit History, edit Rng) -> Cause?) -> List<Cause> {
@@ -57,4 +57,84 @@ test "natural trials find the exact odds when nothing is repaired" {
     causes_of(model, (edit history, edit rng) => natural_trial(model, edit history, edit rng))
   expect measured(causes.size, 1.0)
     .agrees_with(Measured { odds: reference.odds_without_repairs(model) })
+}
+
+fn forced_causes(model: Model) -> List<Cause> {
+  forcing = Forcing.new(model)
+  var chain = List<Fault>()
+  causes_of(
+    model,
+    (edit history, edit rng) => forced_trial(model, forcing, edit chain, edit history, edit rng),
+  )
+}
+
+fn weight_of(model: Model) -> F64 { Forcing.new(model).ln_weight.exp() }
+
+fn forced_odds(model: Model) -> Measured { measured(forced_causes(model).size, weight_of(model)) }
+
+test "forced trials agree with the plain version, cause by cause" {
+  model = each(
+    busy_model(),
+    Model { ..busy_model(), stripes: 1, width: 3, years: 2.0 },
+    Model {
+      ..busy_model(),
+      parity: 1,
+      stripes: 8,
+      damage_rate: 1.5,
+      scrub_interval: F64.infinity(),
+    },
+    Model {
+      ..busy_model(),
+      width: 3,
+      stripes: 2,
+      failure_rate: 1.0,
+      damage_rate: 1.5,
+      rebuild_time: 0.05,
+      scrub_interval: 0.9,
+    },
+    Model { ..busy_model(), parity: 3, stripes: 2, rebuild_time: 0.6 },
+    Model { ..busy_model(), parity: 0, width: 2 },
+  )
+
+  expect_plain_odds_for_each_cause(model, forced_causes(model), weight_of(model))
+}
+
+test "forced trials find the exact odds of very rare losses when nothing is repaired" {
+  model = Model {
+    width: 12,
+    parity: each(0, 2, 5),
+    stripes: each(1, 1_000_000),
+    failure_rate: 1e-6,
+    damage_rate: each(0.0, 3e-6, 0.01),
+    rebuild_time: 7.0,
+    scrub_interval: F64.infinity(),
+    years: 5.0,
+  }
+
+  found = forced_odds(model)
+  exact = reference.odds_without_repairs(model)
+
+  // If every trial counts, the variance is 0, so allow for a miss that was too rare to see.
+  expect found.agrees_with(Measured { odds: exact, variance: (exact / F64(trials)).powi(2) })
+  expect found.variance.sqrt() < 0.02 * exact
+}
+
+// When faults are rare, the textbook formulas for RAID 6 are as good as exact.
+test "forced trials agree with the formula for a double-parity array" {
+  model = Model {
+    width: 10,
+    parity: 2,
+    stripes: 1_000_000_000,
+    failure_rate: 1e-4,
+    damage_rate: 1e-4,
+    rebuild_time: 0.001,
+    scrub_interval: 0.1,
+    years: 10.0,
+  }
+
+  double_failures = 10.0 * 1e-4 * 9.0 * 1e-4 * 0.001 * model.years
+  third_failure = 8.0 * 1e-4 * 0.001 / 2.0
+  hidden_damage = 8.0 * 1e-4 * (0.1 / 2.0 + 0.001 / 2.0)
+  expected = double_failures * (third_failure + hidden_damage)
+  expect (forced_odds(model).odds / expected - 1.0).abs() < 0.001
 }
