@@ -1,0 +1,102 @@
+// A plan in the user's units: how many drives it needs, what it costs, and its model.
+import ./group { Parity }
+import ./model { Model, Width }
+
+const days_per_year = 365.25
+const seconds_per_year = days_per_year * 86_400.0
+
+// The simulation's clock is a float, which can't tell apart times much closer than the group's life
+// over this. Shorter rebuilds would seem to overlap less than they do, and hide losses.
+const max_steps = 1e9
+
+// Within these ranges, no product of a few quantities can overflow or underflow.
+pub type Positive = F64 where 1e-30 <= it <= 1e30, "has to be from 1e-30 to 1e30"
+pub type Amount = F64 where it == 0.0 or 1e-30 <= it <= 1e30, "has to be 0, or from 1e-30 to 1e30"
+
+// This is exact, so that data which just fills some groups isn't given one more.
+pub type Terabytes = Decimal(3) where it > 0, "has to be above 0"
+pub type Kilobytes = Int where it >= 1, "has to be at least 1"
+pub type Money = Decimal(2)
+
+// What all the plans have in common.
+pub data Site {
+  data_tb: Terabytes,
+  drive_tb: Terabytes,
+  piece_kb: Kilobytes,
+  damage_rate: Amount,  // pieces for each drive in a year
+  years: Positive,
+  scrub_cost: Amount,    // for each TB that's reread
+  rebuild_cost: Amount,  // for each MB/s of each drive in a year
+}
+
+// Failures for every 100 drives in a year, and the price of one drive for a year.
+pub data DriveType { failure_percent: Positive, cost: Amount }
+
+pub data Plan {
+  width: Width,
+  parity: Parity,
+  drive: DriveType,
+  rebuild_speed: Positive,  // MB/s
+  scrub_days: Positive?,
+} where parity < width
+
+// The drives that a plan needs for a site's data. The cost is for one year.
+pub data Fleet { plan: Plan, model: Model, groups: Int, drives: Int, cost: Money }
+
+pub table Problem  | message: Str {
+  too_many_drives  | "a plan needs too many drives to count"
+  too_many_stripes | "a drive holds too many pieces to count"
+  too_costly       | "a plan's cost is too large to count"
+  rebuild_too_fast | "a rebuild has to take at least a billionth of --years"
+  scrub_too_often  | "scrubs have to be at least a billionth of --years apart"
+  too_many_faults  | "a group would have over a billion faults in --years"
+}
+
+pub fn Fleet.new(plan: Plan, site: Site) -> Fleet {
+  // The fleet holds all of the data, and wouldn't with one group fewer.
+  claim if succeeds {
+    result.drives == result.groups * plan.width
+      and result.groups * (plan.width - plan.parity) * site.drive_tb.units >= site.data_tb.units
+      and (result.groups - 1) * (plan.width - plan.parity) * site.drive_tb.units
+        < site.data_tb.units
+  }
+
+  data_drives = site.data_tb.units.ceil_div(site.drive_tb.units)
+  groups = data_drives.ceil_div(plan.width - plan.parity)
+  drives = groups.checked_mul(plan.width) else fail Problem.too_many_drives
+  cost = Money.from_float(F64(drives) * cost_per_drive(plan, site), :half_even)
+    else fail Problem.too_costly
+  Fleet { plan, model: model_of(plan, site), groups, drives, cost }
+}
+
+fn cost_per_drive(plan: Plan, site: Site) -> F64 {
+  scrubs_per_year = if plan.scrub_days is some(days) { days_per_year / days } else { 0.0 }
+  plan.drive.cost
+    + scrubs_per_year * drive_megabytes(site) / 1e6 * site.scrub_cost
+    + plan.rebuild_speed * site.rebuild_cost
+}
+
+fn model_of(plan: Plan, site: Site) -> Model {
+  drive_kb = site.drive_tb.units.checked_mul(1_000_000) else fail Problem.too_many_stripes
+  model = Model {
+    width: plan.width,
+    parity: plan.parity,
+    stripes: drive_kb.ceil_div(site.piece_kb),
+    failure_rate: plan.drive.failure_percent / 100.0,
+    damage_rate: site.damage_rate,
+    rebuild_time: drive_megabytes(site) / plan.rebuild_speed / seconds_per_year,
+    scrub_interval: if plan.scrub_days is some(days) {
+      days / days_per_year
+    } else {
+      F64.infinity()
+    },
+    years: site.years,
+  }
+
+  if model.years / model.rebuild_time > max_steps { fail Problem.rebuild_too_fast }
+  if model.years / model.scrub_interval > max_steps { fail Problem.scrub_too_often }
+  if model.years * model.fault_rate() > max_steps { fail Problem.too_many_faults }
+  model
+}
+
+fn drive_megabytes(site: Site) -> F64 { F64(site.drive_tb.units) * 1000.0 }
