@@ -1,0 +1,139 @@
+// The command line, and the plans that it asks for.
+import cli
+import ./estimate { Trials }
+import ./group { Parity }
+import ./model { Width }
+import ./plan { Amount, DriveType, Kilobytes, Plan, Positive, Site, Terabytes }
+
+pub type Target = F64 where 0.0 < it <= 1.0, "has to be above 0 and at most 1"
+
+// It starts at 1, so that 0.95 isn't taken for 95%.
+pub type Confidence = F64
+  where 1.0 <= it < 100.0, "has to be a percentage, at least 1 and below 100"
+
+// Estimates the odds of losing data under each plan, and recommends the cheapest that meets a
+// target. A LIST has commas between its values, and every combination of them is a plan.
+pub data Options {
+  width: Text,                    // pieces in a stripe, counting parity
+  parity: Text,                   // parity pieces in a stripe
+  target: Target,                 // the highest acceptable odds of any loss within --years
+  failure_percent: Text = "1.5",  // failures a year for every 100 drives, for each type of drive
+  drive_cost: Text = "60",        // a drive's price for a year, for each type of drive
+  rebuild_speed: Text = "100",    // MB/s at which a failed drive is rebuilt
+  scrub_days: Text = "30",        // days between rereads of every block, or never
+  damage_rate: Amount = 0.1,      // pieces with new hidden damage, for each drive in a year
+  years: Positive = 5.0,          // how long the data has to last
+  data_tb: Terabytes = 1000,      // the data to store, without parity
+  drive_tb: Terabytes = 16,       // the size of a drive
+  piece_kb: Kilobytes = 256,      // the size of a piece
+  scrub_cost: Amount = 0.01,      // the price of rereading a TB
+  rebuild_cost: Amount = 0.02,    // a year's price of 1 MB/s of rebuild speed, for each drive
+  trials: Trials = 100_000,       // simulated lives for each plan
+  confidence: Confidence = 95.0,  // how sure it is that every plan's range holds
+  seed: Int = 1,                  // chooses the random numbers
+}
+
+pub Options is cli.Cli {
+  width as "--width LIST",
+  parity as "--parity LIST",
+  target as "--target ODDS",
+  failure_percent as "--failure-percent LIST",
+  drive_cost as "--drive-cost LIST",
+  rebuild_speed as "--rebuild-speed LIST",
+  scrub_days as "--scrub-days LIST",
+  confidence as "--confidence PERCENT"
+}
+
+pub data InvalidOption { message: Text }
+
+pub data Layout { width: Width, parity: Parity }
+
+// `impossible` has the layouts that were left out, since they'd have no room for data.
+pub data Request { plans: List<Plan>, impossible: List<Layout> }
+
+pub fn Options.site(self) -> Site {
+  Site {
+    data_tb: @data_tb,
+    drive_tb: @drive_tb,
+    piece_kb: @piece_kb,
+    damage_rate: @damage_rate,
+    years: @years,
+    scrub_cost: @scrub_cost,
+    rebuild_cost: @rebuild_cost,
+  }
+}
+
+const positive_numbers = "numbers from 1e-30 to 1e30"
+
+pub fn Options.request(self) -> Request {
+  widths =
+    read_list("--width", @width, "whole numbers from 1 to 256", word => Width.of(try word.to_int()))
+  parities = read_list(
+    "--parity",
+    @parity,
+    "whole numbers from 0 to 255",
+    word => Parity.of(try word.to_int()),
+  )
+  speeds = read_list("--rebuild-speed", @rebuild_speed, positive_numbers, read_positive)
+  scrubs = read_list("--scrub-days", @scrub_days, "never, or {positive_numbers}", read_scrub_days)
+  drives = @drive_types()
+
+  var request = Request { plans: [], impossible: [] }
+  for width in widths {
+    for parity in parities {
+      if parity >= width {
+        request.impossible.push(Layout { width, parity })
+        continue
+      }
+
+      for drive in drives {
+        for rebuild_speed in speeds {
+          for scrub in scrubs {
+            request.plans.push(Plan { width, parity, drive, rebuild_speed, scrub_days: scrub.days })
+          }
+        }
+      }
+    }
+  }
+
+  if request.plans.is_empty() {
+    fail InvalidOption { message: "--parity has to be below --width, to leave room for data" }
+  }
+
+  request
+}
+
+// If one price stood for several failure rates, the best drive would always win for free.
+fn Options.drive_types(self) -> List<DriveType> {
+  percents = read_list("--failure-percent", @failure_percent, positive_numbers, read_positive)
+  costs = read_list(
+    "--drive-cost",
+    @drive_cost,
+    "0, or {positive_numbers}",
+    word => Amount.of(try word.to_float()),
+  )
+  if costs.size != percents.size {
+    fail InvalidOption { message: "--drive-cost needs one price for each --failure-percent" }
+  }
+
+  List.filled_by(costs.size, at => DriveType { failure_percent: percents[at], cost: costs[at] })
+}
+
+fn read_list<T: Plain>(name: Str, text: Str, expected: Str, read_value: fn(Str) -> T?) -> List<T> {
+  var values = List<T>()
+  for word in text.split(',') {
+    value = read_value(word.trim())
+      else fail InvalidOption { message: "{name} takes {expected}, with commas between them" }
+    values.push(value)
+  }
+
+  values
+}
+
+fn read_positive(word: Str) -> Positive? { Positive.of(try word.to_float()) }
+
+data Scrub { days: Positive? }
+
+fn read_scrub_days(word: Str) -> Scrub? {
+  Scrub { days: if word == "never" { none } else { try read_positive(word) } }
+}

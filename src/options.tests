@@ -1,0 +1,43 @@
+fn request_for(line: Str) -> Request {
+  cli.parse<Options>("scrub-odds", "--target 1e-6 {line}".words().list()).request()
+}
+
+fn refusal(line: Str) -> Text {
+  _ = request_for("--width 8 --parity 2 {line}") catch InvalidOption(e) { return e.message }
+  "accepted"
+}
+
+test "every combination is a plan, and each failure rate keeps its own price" {
+  lists = "--failure-percent 1,2.5 --drive-cost 90,60 --rebuild-speed 50,200 --scrub-days 7,never"
+  plans = request_for("--width 6,10,14 --parity 1,2 {lists}").plans
+  expect plans.size == 3 * 2 * 2 * 2 * 2
+  expect plans.all(plan => plans.count(other => other == plan) == 1)
+  expect plans.all(plan => (plan.drive.failure_percent == 1.0) == (plan.drive.cost == 90.0))
+  expect plans.last() == Plan {
+    width: 14,
+    parity: 2,
+    drive: DriveType { failure_percent: 2.5, cost: 60.0 },
+    rebuild_speed: 200.0,
+    scrub_days: none,
+  }
+}
+
+test "a layout with no room for data is set aside" {
+  request = request_for("--width 2,8 --parity 1,2")
+  expect request.plans.map(plan => (plan.width, plan.parity)) == [(2, 1), (8, 1), (8, 2)]
+  expect request.impossible == [Layout { width: 2, parity: 2 }]
+  expect refusal("--width 2") == "--parity has to be below --width, to leave room for data"
+}
+
+test "a bad list is refused" {
+  expect refusal("--width 256 --parity 0,255 --drive-cost 0") == "accepted"
+  expect refusal("--width {each("0", "257", "8,", "8.5", "x")}")
+    == "--width takes whole numbers from 1 to 256, with commas between them"
+  expect refusal("--parity {each("-1", "256")}").starts_with("--parity takes")
+  expect refusal("--failure-percent {each("0", "nan")}").starts_with("--failure-percent takes")
+  expect refusal("--rebuild-speed 1e31").starts_with("--rebuild-speed takes")
+  expect refusal("--scrub-days 0").starts_with("--scrub-days takes")
+  expect refusal("--drive-cost -1").starts_with("--drive-cost takes")
+  expect refusal("--failure-percent 1,2")
+    == "--drive-cost needs one price for each --failure-percent"
+}
