@@ -1,0 +1,96 @@
+// The report that's printed. Plans are numbered from 1, in the order of `candidates`.
+import unicode { Align }
+import ./choice { Candidate }
+import ./odds { Odds }
+import ./options { Layout, Options }
+import ./plan { Plan }
+
+pub data Report {
+  options: Options,
+  target: Odds,
+  candidates: List<Candidate>,
+  impossible: List<Layout>,
+}
+
+pub fn Report.recommended(self) -> Int? { choice.recommend(@candidates, @target) }
+
+pub fn Report.text(self) -> Text { [@heading(), @plan_table(), @conclusion()].join("\n") }
+
+fn Report.heading(self) -> Text {
+  data_tb = @options.data_tb.text().without_trailing_zeros()
+  drive_tb = @options.drive_tb.text().without_trailing_zeros()
+  damage = quantity(@options.damage_rate, "piece")
+  var text = """
+    Odds of losing any of {data_tb} TB within {quantity(@options.years, "year")}, against a target of {@target}.
+    A drive holds {drive_tb} TB in pieces of {@options.piece_kb} KB. Hidden damage spoils {damage} a year on each.
+    Trials per plan: {@options.trials.with_commas()}. Seed: {@options.seed}. Confidence that all ranges hold: {@options.confidence}%.
+
+    """
+  for layout in @impossible {
+    text.add("Left out: width {layout.width} with parity {layout.parity} has no room for data.\n")
+  }
+
+  text
+}
+
+fn Report.plan_table(self) -> Text {
+  titles = "plan,width,parity,fail %,MB/s,scrub days,drives,cost/year,estimate,low,high,target"
+  var rows: List<List<Text>> = [titles.split(',').map(title => "{title}")]
+  for at, candidate in @candidates {
+    Candidate { fleet, estimate } = candidate
+    rows.push([
+      "{at + 1}",
+      "{fleet.plan.width}",
+      "{fleet.plan.parity}",
+      "{fleet.plan.drive.failure_percent}",
+      "{fleet.plan.rebuild_speed}",
+      if fleet.plan.scrub_days is some(days) { "{days}" } else { "never" },
+      fleet.drives.with_commas(),
+      fleet.cost.text().with_commas(),
+      if estimate.likely is some(odds) { "{odds}" } else { "none seen" },
+      if estimate.low is some(odds) { "{odds}" } else { "unknown" },
+      "{estimate.high}",
+      choice.verdict(estimate, @target).name,
+    ])
+  }
+
+  unicode.format_table(rows, List.filled(rows[0].size - 1, Align.right))
+}
+
+fn Report.conclusion(self) -> Text {
+  best = @recommended()
+  var text = "No plan is recommended, since none has an upper end that meets the target.\n"
+  if best is some(at) {
+    Candidate { fleet, estimate } = @candidates[at]
+    text = """
+      Recommended: plan {at + 1}, {describe(fleet.plan)}.
+      It costs {fleet.cost.text().with_commas()} a year, and its odds of a loss are at most {estimate.high}.
+
+      """
+  }
+
+  for at, candidate in @candidates {
+    is_cheaper = if best is some(chosen) {
+      candidate.fleet.cost < @candidates[chosen].fleet.cost
+    } else {
+      true
+    }
+
+    if is_cheaper and choice.verdict(candidate.estimate, @target) == :unsure {
+      text.add("Plan {at + 1} may meet the target. More --trials would narrow its range.\n")
+    }
+  }
+
+  text
+}
+
+fn describe(plan: Plan) -> Text {
+  layout = "{plan.width - plan.parity} data + {plan.parity} parity"
+  drives = "{plan.drive.failure_percent}% drives, rebuilt at {plan.rebuild_speed} MB/s"
+  days = plan.scrub_days else return "{layout} on {drives} and never scrubbed"
+  "{layout} on {drives} and scrubbed every {quantity(days, "day")}"
+}
+
+fn quantity(amount: F64, unit: Str) -> Text {
+  if amount == 1.0 { "1 {unit}" } else { "{amount} {unit}s" }
+}
