@@ -33,6 +33,17 @@ test "a whole report" with scenarios {
        5      3       2     1.5   100       never     189  11,718.00   4.25e-4  4.14e-4  4.36e-4  misses
        6      3       2     1.5   100          30     189  12,086.17   9.42e-6  9.37e-6  9.46e-6  misses
 
+    plan  losses  share  leading causes
+       1   1,703  99.9%  1 drive down and hidden damage in 1 piece, then a drive fails
+       2   4,550  93.4%  1 drive down and hidden damage in 1 piece, then a drive fails
+             275   5.6%  2 drives down, then a piece is damaged
+       3   1,870  99.8%  2 drives down and hidden damage in 1 piece, then a drive fails
+       4   4,654  95.5%  2 drives down and hidden damage in 1 piece, then a drive fails
+             197   4.0%  3 drives down, then a piece is damaged
+       5   3,937  99.9%  1 drive down and hidden damage in 1 piece, then a drive fails
+       6   4,636  93.5%  1 drive down and hidden damage in 1 piece, then a drive fails
+             277   5.6%  2 drives down, then a piece is damaged
+
     Recommended: plan 4, 7 data + 3 parity on 1.5% drives, rebuilt at 100 MB/s and scrubbed every 30 days.
     It costs 5,755.32 a year, and its odds of a loss are at most 4.17e-8.
 
@@ -71,6 +82,24 @@ test "seeing no losses isn't reported as zero risk" with scenarios {
   [.., estimate, low, high, verdict] = row(result.stdout, 1) else panic("a short row")
   expect estimate == "none seen" and low == "unknown" and number(high) > 1e-30
   expect verdict == "unsure" and result.exit_code == 1
+  expect result.stdout.contains("no loss was seen, but there is still a risk")
+}
+
+fn leading_cause(options: Str) -> Text {
+  report = run("--width 8 --target 1 --trials 2000 {options}").stdout
+  (_, some(causes)) = report.cut_text("leading causes") else panic("no causes are listed")
+  row(causes, 1)[3]
+}
+
+test "the leading cause follows the rates" with scenarios {
+  expect leading_cause("--parity 2 --damage-rate 0") == "2 drives down, then a drive fails"
+  expect leading_cause("--parity 1") == "hidden damage in 1 piece, then a drive fails"
+  expect leading_cause("--parity 1 --scrub-days 0.1") == "1 drive down, then a piece is damaged"
+  expect leading_cause("--parity 0") == "a piece is damaged"
+
+  // Damage piles up in one stripe only if there are few stripes.
+  expect leading_cause("--parity 2 --piece-kb 16000000000")
+    == "hidden damage in 2 pieces, then a piece is damaged"
 }
 
 test "more plans widen each range, and leave its estimate alone" with scenarios {

@@ -1,9 +1,12 @@
 // The report that's printed. Plans are numbered from 1, in the order of `candidates`.
 import unicode { Align }
 import ./choice { Candidate }
+import ./history { Cause }
 import ./odds { Odds }
 import ./options { Layout, Options }
 import ./plan { Plan }
+
+const causes_shown = 3
 
 pub data Report {
   options: Options,
@@ -14,7 +17,9 @@ pub data Report {
 
 pub fn Report.recommended(self) -> Int? { choice.recommend(@candidates, @target) }
 
-pub fn Report.text(self) -> Text { [@heading(), @plan_table(), @conclusion()].join("\n") }
+pub fn Report.text(self) -> Text {
+  [@heading(), @plan_table(), @cause_table(), @conclusion()].join("\n")
+}
 
 fn Report.heading(self) -> Text {
   data_tb = @options.data_tb.text().without_trailing_zeros()
@@ -57,13 +62,55 @@ fn Report.plan_table(self) -> Text {
   unicode.format_table(rows, List.filled(rows[0].size - 1, Align.right))
 }
 
+// Every trial has the same weight, so a cause's share of the losses is its share of the risk.
+fn Report.cause_table(self) -> Text {
+  var rows: List<List<Text>> = [["plan", "losses", "share", "leading causes"]]
+  for at, candidate in @candidates {
+    total = candidate.estimate.losses()
+    if total == 0 {
+      rows.push(["{at + 1}", "0", "", "no loss was seen, but there is still a risk"])
+    }
+
+    for rank, count in candidate.estimate.causes.first_items(causes_shown) {
+      percent = 100.0 * F64(count.losses) / F64(total)
+      if rank > 0 and percent < 1.0 { break }
+      rows.push([
+        if rank == 0 { "{at + 1}" } else { "" },
+        count.losses.with_commas(),
+        "{percent.to_fixed(1)}%",
+        describe_cause(count.cause),
+      ])
+    }
+  }
+
+  unicode.format_table(rows, List.filled(3, Align.right))
+}
+
+fn describe_cause(cause: Cause) -> Text {
+  var before = List<Text>()
+  if cause.missing > 0 {
+    before.push("{cause.missing.with_noun("drive", "drives")} down")
+  }
+
+  if cause.damaged > 0 {
+    before.push("hidden damage in {cause.damaged.with_noun("piece", "pieces")}")
+  }
+
+  last = match cause.last {
+    :failure => "a drive fails"
+    :damage => "a piece is damaged"
+  }
+
+  if before.is_empty() { last } else { "{before.join(" and ")}, then {last}" }
+}
+
 fn Report.conclusion(self) -> Text {
   best = @recommended()
   var text = "No plan is recommended, since none has an upper end that meets the target.\n"
   if best is some(at) {
     Candidate { fleet, estimate } = @candidates[at]
     text = """
-      Recommended: plan {at + 1}, {describe(fleet.plan)}.
+      Recommended: plan {at + 1}, {describe_plan(fleet.plan)}.
       It costs {fleet.cost.text().with_commas()} a year, and its odds of a loss are at most {estimate.high}.
 
       """
@@ -84,7 +131,7 @@ fn Report.conclusion(self) -> Text {
   text
 }
 
-fn describe(plan: Plan) -> Text {
+fn describe_plan(plan: Plan) -> Text {
   layout = "{plan.width - plan.parity} data + {plan.parity} parity"
   drives = "{plan.drive.failure_percent}% drives, rebuilt at {plan.rebuild_speed} MB/s"
   days = plan.scrub_days else return "{layout} on {drives} and never scrubbed"
