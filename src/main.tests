@@ -1,5 +1,7 @@
 // These tests run the real main on a simulated machine.
 import server/scenarios { CommandResult, run_command, start_command }
+import ./estimate { Estimate }
+import ./plan { DriveType }
 
 fn with_tool(scene: fn()) { scenarios.run(main, autostart: false, scene) }
 
@@ -143,4 +145,32 @@ test "a reader that goes away ends the tool with 141" with scenarios {
     process.close_output()
     expect process.wait_for_exit(1m) == 141
   })
+}
+
+test "the ends of every range give odds or a refusal, and never a panic" {
+  drive = DriveType { failure_percent: each(1e-30, 1.0, 1e30), cost: 1.0 }
+  plan = Plan {
+    width: 256,
+    parity: each(0, 3, 255),
+    drive,
+    rebuild_speed: each(1e-30, 100.0, 1e30),
+    scrub_days: each(some(1e-30), some(1e30), none),
+  }
+
+  options = Options {
+    width: "",
+    parity: "",
+    target: 1.0,
+    damage_rate: each(0.0, 1e-30, 1e30),
+    years: each(1e-30, 1.0, 1e30),
+    trials: 5,
+    confidence: each(1.0, 99.99999999999999),
+  }
+
+  [candidate] = (estimate_all([plan], options) catch Problem(_) { return }) else panic("one plan")
+  Estimate { likely, low, high, .. } = candidate.estimate
+  expect high.is_at_most(Odds.truncated(1.0))
+  if likely is some(middle) {
+    expect low is some(lower) and lower.is_at_most(middle) and middle.is_at_most(high)
+  }
 }
