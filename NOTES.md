@@ -12,3 +12,16 @@
 4. I'm never told that a risk is zero, whether no loss was seen or the odds are too small for a float.
 5. Making failures likelier doesn't bend the answer: the range holds the true odds at least as often as its confidence says.
 6. The same command prints the same report, on any number of cores.
+
+## Other rules
+- Odds have three significant digits. A range is rounded outward and a target is cut down to three digits, and the verdict goes by those printed figures.
+- The confidence covers all of a run's ranges at once, so listing more plans widens each range. It doesn't change a plan's estimate.
+- Plans are listed by cost, to the cent. Of those that meet the target and cost the same, the one with the lowest upper end is recommended, and then the first.
+- If a plan is `unsure`, and it's cheaper than the recommended one or none is recommended, the report says that more trials would narrow its range.
+- A plan with no losses shows `none seen` as its estimate and `unknown` as its lower end.
+- A plan shows up to three causes, and leaves out those below 1% of its losses. Their shares have no range of their own, so the counts are shown beside them.
+- A combination whose parity isn't below its width is left out, and named in the report. If all are, the run is refused.
+- A stripe has at most 256 pieces, which is the most that a Reed-Solomon code over bytes allows, and the size of the packed state.
+- Rates, speeds, times and prices are from 1e-30 to 1e30, and damage rates and prices may also be 0. A failure rate can't be 0. The confidence is a percentage, at least 1 and below 100.
+- A run is refused if a rebuild, the scrub interval or the mean time between a group's faults is under a billionth of `--years`, since the simulation's clock would be too coarse. So is one whose drives, stripes or cents don't fit in 64 bits.
+- Units are decimal, sizes in TB have at most three decimal places, and a year is 365.25 days.
