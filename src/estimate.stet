@@ -62,6 +62,10 @@ fn run_batch(
   batch: Int,
   edit counts: Map<Cause, Int>,
 ) {
+  // The ranges take the trials to be independent, so no two batches may share their random numbers.
+  claim random.stream.calls.size == 1
+  claim before random.stream(seed, index) { seed == sampling.seed and index == batch }
+
   var rng = random.stream(sampling.seed, batch), history = History.new(model), chain = List<Fault>()
   for _ in 0..min(batch_size, sampling.trials - batch * batch_size) {
     outcome = match forcing {

@@ -73,11 +73,48 @@ test "exactly the trials that were asked for are run" {
 }
 
 test "the counts are those of running the batches in turn, commonest first" {
-  sampling = Sampling { trials: 10 * batch_size, seed: 7, miss_chance: 0.05 }
+  batches = each(10, 4 * parts + 1)
+  sampling = Sampling { trials: batches * batch_size, seed: 7, miss_chance: 0.05 }
   var counts = Map<Cause, Int>()
-  for batch in 0..10 { run_batch(busy_model(), none, sampling, batch, edit counts) }
+  for batch in 0..batches { run_batch(busy_model(), none, sampling, batch, edit counts) }
   causes = count_losses(busy_model(), none, sampling)
   expect Map.of(causes, count => (count.cause, count.losses)) == counts
   expect causes.map(count => -count.losses).is_sorted()
   expect causes != count_losses(busy_model(), none, Sampling { ..sampling, seed: 8 })
+}
+
+test "no batch repeats another, of its own seed or of a different one" {
+  // Losses have so many causes here that two batches won't count the same of each by chance.
+  model = Model { ..unrepaired(6, 1.0), stripes: 3 }
+  batches = List.filled_by(20, at => at) + List.filled_by(45, power => 32 << power)
+  var seen = List<Map<Cause, Int>>()
+  for seed in [1, 2, -1, 1 + (1 << 32)] {
+    sampling = Sampling { trials: Int.max_value(), seed, miss_chance: 0.05 }
+    for batch in batches {
+      var counts = Map<Cause, Int>()
+      run_batch(model, none, sampling, batch, edit counts)
+      expect not seen.has(counts)
+      seen.push(counts)
+    }
+  }
+}
+
+// If every trial were run twice, the mean squared error would be 2.
+test "at the default number of trials, counts scatter as independent trials would" {
+  set_time_limit(120s)
+  model = unrepaired(1, 0.02)
+  forcing = each(some(Forcing.new(model)), none)
+  chance = reference.odds_without_repairs(model) / (forcing?.ln_weight else 0.0).exp()
+  trials = 100_000
+  seeds = 60
+  mean = F64(trials) * chance
+  var squared_errors = 0.0
+  for seed in 0..seeds {
+    causes = count_losses(model, forcing, Sampling { trials, seed, miss_chance: 0.05 })
+    losses = F64(causes.sum(count => count.losses))
+    squared_errors += (losses - mean).powi(2) / (mean * (1.0 - chance))
+  }
+
+  // Independent trials are outside these limits less than one time in 100.
+  expect 0.55 < squared_errors / F64(seeds) < 1.55
 }
