@@ -44,18 +44,18 @@ fn expect_plain_odds_for_each_cause(model: Model, causes: [Cause], weight: F64) 
   }
 }
 
+fn natural_causes(model: Model) -> List<Cause> {
+  causes_of(model, (edit history, edit rng) => natural_trial(model, edit history, edit rng))
+}
+
 test "natural trials agree with the plain version, cause by cause" {
   model = busy_model()
-  causes =
-    causes_of(model, (edit history, edit rng) => natural_trial(model, edit history, edit rng))
-  expect_plain_odds_for_each_cause(model, causes, 1.0)
+  expect_plain_odds_for_each_cause(model, natural_causes(model), 1.0)
 }
 
 test "natural trials find the exact odds when nothing is repaired" {
   model = Model { ..busy_model(), rebuild_time: 2.0, scrub_interval: F64.infinity() }
-  causes =
-    causes_of(model, (edit history, edit rng) => natural_trial(model, edit history, edit rng))
-  expect measured(causes.size, 1.0)
+  expect measured(natural_causes(model).size, 1.0)
     .agrees_with(Measured { odds: reference.odds_without_repairs(model) })
 }
 
@@ -137,4 +137,83 @@ test "forced trials agree with the formula for a double-parity array" {
   hidden_damage = 8.0 * 1e-4 * (0.1 / 2.0 + 0.001 / 2.0)
   expected = double_failures * (third_failure + hidden_damage)
   expect (forced_odds(model).odds / expected - 1.0).abs() < 0.001
+}
+
+// The other models here are small, so they'd never notice faults that kept to the first few drives
+// or stripes.
+test "natural faults fall evenly on every drive and all over the stripes" {
+  model = Model { ..busy_model(), width: each(5, 17, 256), stripes: each(64, 62_500_000 * 64) }
+  var rng = random.new(1), by_stripe = List.filled(64, 0)
+  var failures = List.filled(model.width, 0), damage = List.filled(model.width, 0)
+  for _ in 0..trials {
+    fault = natural_fault(model, 0.0, edit rng)
+    match fault.kind {
+      :failure => failures[fault.drive] += 1
+      :damage => {
+        damage[fault.drive] += 1
+        by_stripe[fault.stripe / (model.stripes / 64)] += 1
+      }
+    }
+  }
+
+  // Of every 8 faults in this model, 3 are failures.
+  for (counts, share) in [(failures, 3.0 / 8.0), (damage, 5.0 / 8.0), (by_stripe, 5.0 / 8.0)] {
+    mean = share * F64(trials) / F64(counts.size)
+    expect counts.all(count => (F64(count) - mean).abs() < 5.0 * mean.sqrt())
+  }
+}
+
+// Each group expects a few faults, so the natural ones matter even in a forced trial. The widths
+// end in different words of the packed state.
+test "wide groups get the exact odds when nothing is repaired" {
+  set_time_limit(120s)
+  (width, parity, rate) = each((20, 4, 0.005), (70, 3, 0.001), (256, 2, 0.0002))
+  model = Model {
+    width,
+    parity,
+    stripes: each(1, 20),
+    failure_rate: rate,
+    damage_rate: 2.0 * rate,
+    rebuild_time: 13.0,
+    scrub_interval: F64.infinity(),
+    years: 12.0,
+  }
+
+  exact = Measured { odds: reference.odds_without_repairs(model) }
+  expect measured(natural_causes(model).size, 1.0).agrees_with(exact)
+  expect forced_odds(model).agrees_with(exact)
+}
+
+test "a wide group with rebuilds and scrubs agrees with the plain version, cause by cause" {
+  set_time_limit(120s)
+  model = Model { ..busy_model(), width: 24, parity: 1, failure_rate: 0.03, damage_rate: 0.05 }
+  expect_plain_odds_for_each_cause(model, natural_causes(model), 1.0)
+  expect_plain_odds_for_each_cause(model, forced_causes(model), weight_of(model))
+}
+
+// Most of these chains have hidden damage in nine pieces or more.
+test "forced trials find the exact odds of a long chain" {
+  set_time_limit(120s)
+  model = Model {
+    width: 30,
+    parity: 12,
+    stripes: 1,
+    failure_rate: 1e-6,
+    damage_rate: 4e-6,
+    rebuild_time: 7.0,
+    scrub_interval: F64.infinity(),
+    years: 5.0,
+  }
+
+  found = forced_odds(model)
+  exact = reference.odds_without_repairs(model)
+  expect found.agrees_with(Measured { odds: exact })
+  expect found.variance.sqrt() < 0.02 * exact
+}
+
+// A late chain is less likely to be the first loss, so chains have to cover the group's whole life.
+test "forced and natural trials agree over a thousand scrubs" {
+  set_time_limit(120s)
+  model = Model { ..busy_model(), width: 3, parity: 1, years: 4.0, scrub_interval: 0.004 }
+  expect forced_odds(model).agrees_with(measured(natural_causes(model).size, 1.0))
 }
