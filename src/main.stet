@@ -6,7 +6,7 @@ import cli
 import io
 import system
 import ./choice { Candidate }
-import ./estimate { Sampling }
+import ./estimate
 import ./odds { Odds }
 import ./options { InvalidOption, Options }
 import ./plan { Fleet, Plan, Problem }
@@ -21,12 +21,12 @@ fn compare_plans(options: Options) -> Report {
 
 // Returns the plans in order of cost. A plan that's refused is found before any trial is run.
 fn estimate_all(plans: [Plan], options: Options) -> List<Candidate> {
-  fleets = plans.map(plan => Fleet.new(plan, options.site())).sorted_by(fleet => fleet.cost)
+  claim before estimate.estimate(_, _, sampling) {
+    identical(sampling, options.sampling(plans.size))
+  }
 
-  // Picking the cheapest plan that passes favors lucky estimates. So the plans share the chance of
-  // a miss, and the confidence covers all of their ranges at once.
-  miss_chance = (100.0 - options.confidence) / 100.0 / F64(plans.size)
-  sampling = Sampling { trials: options.trials, seed: options.seed, miss_chance }
+  fleets = plans.map(plan => Fleet.new(plan, options.site())).sorted_by(fleet => fleet.cost)
+  sampling = options.sampling(plans.size)
   fleets.map(fleet => Candidate {
     fleet,
     estimate: estimate.estimate(fleet.model, fleet.groups, sampling),

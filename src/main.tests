@@ -1,7 +1,9 @@
 // These tests run the real main on a simulated machine.
 import server/scenarios { CommandResult, run_command, start_command }
 import ./estimate { Estimate }
+import ./model { Model }
 import ./plan { DriveType }
+import ./reference
 
 fn with_tool(scene: fn()) { scenarios.run(main, autostart: false, scene) }
 
@@ -16,6 +18,11 @@ fn row(report: Str, plan: Int) -> List<Text> {
   line = report.lines().first_where(line => line.trim().starts_with("{plan}  "))
     else panic("there's no row for plan {plan}")
   line.split_text("  ").filter(cell => not cell.is_blank()).map(cell => "{cell.trim()}")
+}
+
+fn causes(report: Str) -> Str {
+  (_, some(after)) = report.cut_text("leading causes") else panic("no causes are listed")
+  after
 }
 
 fn number(cell: Str) -> F64 { cell.to_float() else panic("{cell} isn't a number") }
@@ -88,9 +95,7 @@ test "seeing no losses isn't reported as zero risk" with scenarios {
 }
 
 fn leading_cause(options: Str) -> Text {
-  report = run("--width 8 --target 1 --trials 2000 {options}").stdout
-  (_, some(causes)) = report.cut_text("leading causes") else panic("no causes are listed")
-  row(causes, 1)[3]
+  row(causes(run("--width 8 --target 1 --trials 2000 {options}").stdout), 1)[3]
 }
 
 test "the leading cause follows the rates" with scenarios {
@@ -110,6 +115,92 @@ test "more plans widen each range, and leave its estimate alone" with scenarios 
   among = row(run("{plan} --rebuild-speed 100,200,300,400").stdout, 1)
   expect among[..9] == alone[..9]
   expect number(among[9]) < number(alone[9]) and number(among[10]) > number(alone[10])
+}
+
+// Faults are so rare here that every forced trial counts. The odds are 8 * 1e-11 * 5 for any speed.
+const every_trial_counts =
+  "--width 8 --parity 0 --data-tb 128 --failure-percent 1e-9 --damage-rate 0 --scrub-days never"
+
+// If all of 10 trials count, the lower end is the chance at which that would be just plausible.
+test "a range is as wide as the confidence and the number of plans call for" with scenarios {
+  confidence = each(1.0, 80.0, 95.0, 99.0, 99.999999)
+  plans = each(1, 3, 50)
+  speeds = List.filled_by(plans, at => "{100 + at}").join(",")
+  options = "--rebuild-speed {speeds} --confidence {confidence} --trials 10 --target 1"
+  report = run("{every_trial_counts} {options}").stdout
+  expect report.contains("Confidence that all ranges hold: {confidence}%.")
+
+  miss_chance_at_each_end = (1.0 - confidence / 100.0) / F64(2 * plans)
+  low = 4e-10 * miss_chance_at_each_end.pow(0.1)
+  for plan in 1..=plans { expect 0.99 * low < number(row(report, plan)[9]) <= low }
+}
+
+test "every trial that's asked for is run" with scenarios {
+  trials = each(7, 250_001)
+  report = run("{every_trial_counts} --trials {trials} --target 1").stdout
+  expect report.contains("Trials per plan: {trials.with_commas()}.")
+  expect row(causes(report), 1)[1] == trials.with_commas()
+}
+
+test "each seed gives its own trials, and the same ones every time" with scenarios {
+  var seen = Set<Text>()
+  for seed in [0, 1, 2, -1, 1 + (1 << 32), Int.max_value()] {
+    command = "--width 10 --parity 1,2 --scrub-days 30,never --target 1 --trials 2000 --seed {seed}"
+    report = run(command).stdout
+    expect report.contains("Seed: {seed}.") and run(command).stdout == report
+    seen.add(causes(report))
+  }
+
+  expect seen.size == 6
+}
+
+// Each plan has 80 drives of 16 TB. Of these four, only the slow one with rare scrubs misses.
+fn recommendation(prices: Str) -> Text {
+  plans = "--width 10 --parity 2 --rebuild-speed 100,1000 --scrub-days 3.6525,36.525"
+  report = run("{plans} --target 1e-4 --trials 2000 {prices}").stdout
+  (_, some(conclusion)) = report.cut_text("drives, rebuilt at ") else panic("none is recommended")
+  conclusion.cut_text(" a year").0
+}
+
+test "the prices decide which plan is cheapest" with scenarios {
+  // 80 * (60 + 100 * 16 * 0.01 + 100 * 0.02)
+  expect recommendation("") == "100 MB/s and scrubbed every 3.6525 days.\nIt costs 6,240.00"
+
+  // 80 * (60 + 10 * 16 * 0.5 + 1000 * 0.02)
+  expect recommendation("--scrub-cost 0.5")
+    == "1000 MB/s and scrubbed every 36.525 days.\nIt costs 12,800.00"
+
+  // 80 * (60 + 10 * 16 * 0.01 + 1000 * 0.001)
+  expect recommendation("--rebuild-cost 0.001")
+    == "1000 MB/s and scrubbed every 36.525 days.\nIt costs 5,008.00"
+
+  // 80 * (250.0001 + 100 * 16 * 0.01 + 100 * 0.02), to the nearest cent
+  expect recommendation("--drive-cost 250.0001")
+    == "100 MB/s and scrubbed every 3.6525 days.\nIt costs 21,440.01"
+}
+
+// No option has its default, and a rebuild takes over 12 years. The data fills 5000 / 4 drives.
+test "a large fleet of wide groups gets the odds that its options describe" with scenarios {
+  (width, parity, groups) = each((40, 3, 34), (130, 6, 11), (256, 45, 6), (9, 4, 250))
+  drives = "--data-tb 5000 --drive-tb 4 --piece-kb 100 --failure-percent 0.02 --damage-rate 0.003"
+  repairs = "--rebuild-speed 0.01 --scrub-days never --years 12"
+  sampling = "--trials 20000 --confidence 99.9 --seed 5"
+  cells =
+    row(run("--width {width} --parity {parity} --target 1 {drives} {repairs} {sampling}").stdout, 1)
+  model = Model {
+    width,
+    parity,
+    stripes: 40_000_000,
+    failure_rate: 0.0002,
+    damage_rate: 0.003,
+    rebuild_time: 12.7,
+    scrub_interval: F64.infinity(),
+    years: 12.0,
+  }
+
+  exact = reference.at_least_once(reference.odds_without_repairs(model), groups)
+  expect cells[6] == (groups * width).with_commas()
+  expect 0.5 * exact < number(cells[9]) <= exact <= number(cells[10]) < 2.0 * exact
 }
 
 test "a bad command line exits with 2, and prints no report" with scenarios {

@@ -1,6 +1,6 @@
 // The command line, and the plans that it asks for.
 import cli
-import ./estimate { Trials }
+import ./estimate { Sampling, Trials }
 import ./group { Parity }
 import ./model { Width }
 import ./plan { Amount, DriveType, Kilobytes, Plan, Positive, Site, Terabytes }
@@ -61,6 +61,20 @@ pub fn Options.site(self) -> Site {
     scrub_cost: @scrub_cost,
     rebuild_cost: @rebuild_cost,
   }
+}
+
+// Picking the cheapest plan that passes favors lucky estimates. So the plans share the chance of a
+// miss, and the confidence covers all of their ranges at once.
+pub fn Options.sampling(self, plan_count: Size) -> Sampling {
+  require plan_count >= 1
+  claim result.trials == @trials and result.seed == @seed
+
+  // Together, the plans may miss as often as the confidence allows, give or take a float's
+  // rounding.
+  claim (100.0 * result.miss_chance * F64(plan_count) - (100.0 - @confidence)).abs() <= 1e-12
+
+  miss_chance = (100.0 - @confidence) / 100.0 / F64(plan_count)
+  Sampling { trials: @trials, seed: @seed, miss_chance }
 }
 
 const positive_numbers = "numbers from 1e-30 to 1e30"
