@@ -29,6 +29,10 @@ pub spec fn Group.is_lost(self, stripe: Stripe) -> Bool {
     > @parity
 }
 
+pub spec fn Group.has_no_loss(self) -> Bool {
+  every stripe: Stripe { not @is_lost(stripe) }
+}
+
 pub spec fn Group.is_undamaged(self) -> Bool {
   every stripe: Stripe, drive: Drive { not @is_damaged(stripe, drive) }
 }
@@ -38,7 +42,7 @@ pub spec fn Group.is_undamaged(self) -> Bool {
 pub fn Group.fail_drive(edit self, drive: Drive) -> Stripe? {
   claim match result {
     some(stripe) => @is_lost(stripe)
-    none => every stripe: Stripe { not @is_lost(stripe) }
+    none => @has_no_loss()
   }
 
   claim every other: Drive {
@@ -59,6 +63,7 @@ pub fn Group.fail_drive(edit self, drive: Drive) -> Stripe? {
 // Returns whether the stripe is now lost.
 pub fn Group.damage_piece(edit self, stripe: Stripe, drive: Drive) -> Bool {
   claim result == @is_lost(stripe)
+  claim if (old self).has_no_loss() and not result { @has_no_loss() }
   claim every any_stripe: Stripe, any_drive: Drive {
     @is_damaged(any_stripe, any_drive)
       == ((any_stripe == stripe and any_drive == drive)
@@ -75,6 +80,7 @@ pub fn Group.damage_piece(edit self, stripe: Stripe, drive: Drive) -> Bool {
 // Rereads every stripe, and repairs the damage.
 pub fn Group.scrub(edit self) {
   claim @is_undamaged()
+  claim if (old self).has_no_loss() { @has_no_loss() }
   claim identical(self, Group { ..old self, damaged: @damaged })
 
   @damaged.clear()
@@ -83,6 +89,7 @@ pub fn Group.scrub(edit self) {
 // A rebuild has reread every stripe by the time that it finishes, so it does a scrub's work too.
 pub fn Group.finish_rebuild(edit self, drive: Drive) {
   claim @is_undamaged() and @parity == old @parity
+  claim if (old self).has_no_loss() { @has_no_loss() }
   claim every other: Drive {
     @is_missing(other) == (other != drive and (old self).is_missing(other))
   }

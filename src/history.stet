@@ -27,8 +27,25 @@ pub type History {
   next_scrub: F64,
   pub readonly last_repair: F64,  // All damage from before this time has been repaired.
 }
+  claim @group.parity == @model.parity
+
+  // Each missing drive has one rebuild, and no other drive has any.
+  claim @rebuilds.items().all_distinct(rebuild => rebuild.drive)
+  claim every drive: Drive {
+    @group.is_missing(drive) == any rebuild in @rebuilds.items() { rebuild.drive == drive }
+  }
+
+pub spec fn History.is_lost(self, stripe: Stripe) -> Bool { @group.is_lost(stripe) }
+
+pub spec fn History.has_no_loss(self) -> Bool { @group.has_no_loss() }
+
+pub spec fn History.is_healthy(self) -> Bool {
+  @group.is_undamaged() and every drive: Drive { not @group.is_missing(drive) }
+}
 
 pub fn History.new(model: Model) -> History {
+  claim result.is_healthy() and result.has_no_loss()
+
   History {
     model,
     group: Group.new(model.parity),
@@ -40,6 +57,8 @@ pub fn History.new(model: Model) -> History {
 
 // Goes back to a healthy group at time 0, and keeps the memory for the next trial.
 pub fn History.restart(edit self) {
+  claim @is_healthy() and @has_no_loss() and identical(@model, old @model)
+
   while @rebuilds.pop_front() is some(rebuild) { @group.finish_rebuild(rebuild.drive) }
   @group.scrub()
   @next_scrub = @model.scrub_interval
@@ -53,6 +72,11 @@ pub type Outcome =
 
 // After a loss, the history has to be restarted.
 pub fn History.apply(edit self, fault: Fault) -> Outcome {
+  proved require @has_no_loss()
+
+  // A loss is reported exactly when there is one, in any stripe.
+  claim if result is :lost(loss) { @is_lost(loss.stripe) } else { @has_no_loss() }
+
   @repair_until(fault.time)
   if @group.is_missing(fault.drive) { return :no_change }
 
@@ -76,6 +100,8 @@ fn History.loss(self, stripe: Stripe, missing: Int, last: FaultKind) -> Outcome 
 }
 
 fn History.repair_until(edit self, time: F64) {
+  claim if (old self).has_no_loss() { @has_no_loss() }
+
   while @rebuilds.first() is some(rebuild) and rebuild.ends <= time {
     @group.finish_rebuild(rebuild.drive)
     @last_repair = rebuild.ends

@@ -6,6 +6,8 @@ import ./model { Model }
 
 // Plays faults at their natural rates, and returns the cause of the first loss, if there is one.
 pub fn natural_trial(model: Model, edit history: History, edit rng: Rng) -> Cause? {
+  claim (result is none) == history.has_no_loss()
+
   history.restart()
   var next_time = wait_for_fault(model, edit rng)
   loss = try play_until(model.years, model, edit next_time, edit history, edit rng)
@@ -22,6 +24,8 @@ pub fn forced_trial(
   edit history: History,
   edit rng: Rng,
 ) -> Cause? {
+  claim if result is not none { not history.has_no_loss() }
+
   cause = try forcing.draw(edit chain, edit rng)
   history.restart()
   var next_time = wait_for_fault(model, edit rng), first_damage = F64.infinity()
@@ -55,6 +59,9 @@ inline fn play_until(
   edit history: History,
   edit rng: Rng,
 ) -> Loss? {
+  proved require history.has_no_loss()
+  claim if result is some(loss) { history.is_lost(loss.stripe) } else { history.has_no_loss() }
+
   while next_time < end {
     if history.apply(natural_fault(model, next_time, edit rng)) is :lost(loss) { return loss }
     next_time += wait_for_fault(model, edit rng)
