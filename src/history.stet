@@ -24,16 +24,24 @@ pub type History {
   group: Group,
   // They all take equally long, so the first to start is the first to end.
   rebuilds: Deque<Rebuild>,
+  now: F64,  // when the latest fault came
   next_scrub: F64,
   pub readonly last_repair: F64,  // All damage from before this time has been repaired.
 }
-  claim @group.parity == @model.parity
+  claim @group.parity == @model.parity and @now >= 0.0
 
   // Each missing drive has one rebuild, and no other drive has any.
   claim @rebuilds.items().all_distinct(rebuild => rebuild.drive)
   claim every drive: Drive {
     @group.is_missing(drive) == any rebuild in @rebuilds.items() { rebuild.drive == drive }
   }
+
+  // The rebuilds are in the order that they end, and a new one won't end before any of them.
+  claim every i in 0..@rebuilds.size, j in i..@rebuilds.size {
+    @rebuilds.items()[i].ends <= @rebuilds.items()[j].ends
+  }
+
+  claim every rebuild in @rebuilds.items() { rebuild.ends <= @now + @model.rebuild_time }
 
 pub spec fn History.is_lost(self, stripe: Stripe) -> Bool { @group.is_lost(stripe) }
 
@@ -43,13 +51,24 @@ pub spec fn History.is_healthy(self) -> Bool {
   @group.is_undamaged() and every drive: Drive { not @group.is_missing(drive) }
 }
 
+// Whether the drive's rebuild is still running at this time.
+spec fn History.is_down_at(self, time: F64, drive: Drive) -> Bool {
+  any rebuild in @rebuilds.items() { rebuild.drive == drive and time < rebuild.ends }
+}
+
+// Whether a scrub or the end of a rebuild comes by this time.
+spec fn History.is_repaired_by(self, time: F64) -> Bool {
+  @next_scrub <= time or any rebuild in @rebuilds.items() { rebuild.ends <= time }
+}
+
 pub fn History.new(model: Model) -> History {
-  claim result.is_healthy() and result.has_no_loss()
+  claim result.is_healthy() and result.has_no_loss() and identical(result.model, model)
 
   History {
     model,
     group: Group.new(model.parity),
     rebuilds: Deque(),
+    now: 0.0,
     next_scrub: model.scrub_interval,
     last_repair: 0.0,
   }
@@ -61,6 +80,7 @@ pub fn History.restart(edit self) {
 
   while @rebuilds.pop_front() is some(rebuild) { @group.finish_rebuild(rebuild.drive) }
   @group.scrub()
+  @now = 0.0
   @next_scrub = @model.scrub_interval
   @last_repair = 0.0
 }
@@ -72,10 +92,38 @@ pub type Outcome =
 
 // After a loss, the history has to be restarted.
 pub fn History.apply(edit self, fault: Fault) -> Outcome {
+  require @now <= fault.time
   proved require @has_no_loss()
 
   // A loss is reported exactly when there is one, in any stripe.
   claim if result is :lost(loss) { @is_lost(loss.stripe) } else { @has_no_loss() }
+
+  // No fault is dropped or made up, and nothing is repaired early or late.
+  claim every drive: Drive {
+    @group.is_missing(drive)
+      == ((old self).is_down_at(fault.time, drive)
+        or (fault.kind == :failure and fault.drive == drive))
+  }
+
+  claim every stripe: Stripe, drive: Drive {
+    @group.is_damaged(stripe, drive)
+      == (((old self).group.is_damaged(stripe, drive) and not (old self).is_repaired_by(fault.time))
+        or (fault.kind == :damage
+          and fault.stripe == stripe
+          and fault.drive == drive
+          and not @group.is_missing(drive)))
+  }
+
+  claim identical(@model, old @model)
+
+  // A rebuild takes the model's time from the failure, and a later fault doesn't move its end.
+  claim every rebuild in @rebuilds.items() {
+    if (old self).is_down_at(fault.time, rebuild.drive) {
+      (old @rebuilds).items().has(rebuild)
+    } else {
+      rebuild.ends == fault.time + @model.rebuild_time
+    }
+  }
 
   @repair_until(fault.time)
   if @group.is_missing(fault.drive) { return :no_change }
@@ -100,13 +148,27 @@ fn History.loss(self, stripe: Stripe, missing: Int, last: FaultKind) -> Outcome 
 }
 
 fn History.repair_until(edit self, time: F64) {
+  proved require @now <= time
   claim if (old self).has_no_loss() { @has_no_loss() }
+  claim identical(@now, time) and identical(@model, old @model)
+  claim every drive: Drive {
+    @group.is_missing(drive) == (old self).is_down_at(time, drive)
+  }
 
+  claim every rebuild in @rebuilds.items() { (old @rebuilds).items().has(rebuild) }
+  claim every stripe: Stripe, drive: Drive {
+    @group.is_damaged(stripe, drive)
+      == ((old self).group.is_damaged(stripe, drive) and not (old self).is_repaired_by(time))
+  }
+
+  @now = time
   while @rebuilds.first() is some(rebuild) and rebuild.ends <= time {
     @group.finish_rebuild(rebuild.drive)
     @last_repair = rebuild.ends
     @rebuilds.pop_front()
   }
+
+  prove every rebuild in @rebuilds.items() { time < rebuild.ends }
 
   // Only the latest scrub matters, so a quiet year of daily scrubs is one step.
   if @next_scrub <= time {

@@ -71,3 +71,82 @@ test "a restart forgets everything" {
   history.restart()
   expect history == new_history(2)
 }
+
+test "the latest repair is remembered, whether it was a scrub or a rebuild" {
+  (failed, repaired) = each((8.5, 10.0), (9.5, 10.5))
+  var history = new_history(2)
+  for fault in [failure(failed, 0), damage(11.0, 1)] { expect history.apply(fault) == :survived }
+  expect history.last_repair == repaired
+}
+
+// Time goes in whole steps here, so faults often tie with each other and with repairs.
+type Wait = Int where 0 <= it <= 9
+type Few = Int where 0 <= it < 4
+data Step { wait: Wait, kind: FaultKind, drive: Few, stripe: Few }
+
+test "a history agrees with a clock that ticks" (
+  parity: Few,
+  rebuild: Wait,
+  scrub: Wait,
+  steps: List<Step>,
+) {
+  drives = [0, 64, 191, 255]
+  var history = History.new(Model {
+    ..new_history(parity).model,
+    width: 256,
+    rebuild_time: F64(rebuild + 1),
+    scrub_interval: if scrub == 0 { F64.infinity() } else { F64(3 * scrub) },
+  })
+
+  var now = 0, last_repair = 0, ticks_left = [0; 4], damaged = Set<(Int, Int)>()
+  for step in steps {
+    for _ in 0..step.wait {
+      now += 1
+      if ticks_left.has(1) or (scrub > 0 and now % (3 * scrub) == 0) {
+        damaged.clear()
+        last_repair = now
+      }
+
+      for edit left in ticks_left { left = max(left - 1, 0) }
+    }
+
+    Step { kind, drive, stripe, .. } = step
+    outcome = history.apply(Fault { time: F64(now), kind, drive: drives[drive], stripe })
+    expect history.last_repair == F64(last_repair)
+    if ticks_left[drive] > 0 or (kind == :damage and damaged.has((stripe, drive))) {
+      expect outcome == :no_change
+      continue
+    }
+
+    missing = ticks_left.count(left => left > 0)
+    match kind {
+      :failure => ticks_left[drive] = rebuild + 1
+      :damage => damaged.add((stripe, drive))
+    }
+
+    bad_counts = List.filled_by(4, row => {
+      [0, 1, 2, 3].count(column => ticks_left[column] > 0 or damaged.has((row, column)))
+    })
+
+    if outcome is :lost(loss) {
+      expect bad_counts[loss.stripe] == parity + 1
+      expect loss.cause == Cause { missing, damaged: parity - missing, last: kind }
+      history.restart()
+      (now, last_repair, ticks_left) = (0, 0, [0; 4])
+      damaged.clear()
+    } else {
+      expect outcome == :survived and bad_counts.all(count => count <= parity)
+    }
+  }
+}
+
+test "the widest stripe is lost by its last piece, and no sooner" {
+  history = History.new(Model { ..new_history(0).model, width: 256, parity: 255 })
+  faults = List.filled_by(256, drive => if drive % 2 == 0 {
+    failure(1.0, drive)
+  } else {
+    damage(1.0, drive)
+  })
+
+  expect play(history, faults) == lost(7, 128, 127, :damage)
+}
