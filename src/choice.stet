@@ -10,6 +10,7 @@ pub type Verdict = meets | unsure | misses
 
 pub fn verdict(estimate: Estimate, target: Odds) -> Verdict {
   claim (result == :meets) == is_safe(estimate, target)
+  claim (result == :unsure) == is_unsettled(estimate, target)
 
   if estimate.high.is_at_most(target) { return :meets }
   if estimate.low is some(low) and not low.is_at_most(target) { :misses } else { :unsure }
@@ -29,6 +30,16 @@ pub fn recommend(candidates: [Candidate], target: Odds) -> Int? {
     }
   }
 
+  // Of the plans that cost the same, none is safer, and none before it is as safe.
+  claim if result is some(at) {
+    every other_at, other in candidates {
+      if other.fleet.cost == candidates[at].fleet.cost
+          and other.estimate.high.is_at_most(candidates[at].estimate.high) {
+        other.estimate.high == candidates[at].estimate.high and at <= other_at
+      }
+    }
+  }
+
   var best: Int? = none
   for at, candidate in candidates {
     if verdict(candidate.estimate, target) != :meets { continue }
@@ -39,6 +50,26 @@ pub fn recommend(candidates: [Candidate], target: Odds) -> Int? {
   best
 }
 
+// Returns the positions of the plans that more trials might turn into a cheaper answer.
+pub fn worth_more_trials(candidates: [Candidate], target: Odds) -> List<Int> {
+  claim every at in result { 0 <= at < candidates.size }
+  claim every at, candidate in candidates {
+    result.has(at)
+      == (is_unsettled(candidate.estimate, target) and every other in candidates {
+        if is_safe(other.estimate, target) { candidate.fleet.cost < other.fleet.cost }
+      })
+  }
+
+  best = recommend(candidates, target)
+  var positions = List<Int>()
+  for at, candidate in candidates {
+    if best is some(chosen) and candidate.fleet.cost >= candidates[chosen].fleet.cost { continue }
+    if verdict(candidate.estimate, target) == :unsure { positions.push(at) }
+  }
+
+  positions
+}
+
 fn is_better(a: Candidate, b: Candidate) -> Bool {
   if a.fleet.cost != b.fleet.cost { return a.fleet.cost < b.fleet.cost }
   not b.estimate.high.is_at_most(a.estimate.high)
@@ -47,4 +78,14 @@ fn is_better(a: Candidate, b: Candidate) -> Bool {
 // The upper end is no more than the target, as exact numbers.
 pub spec fn is_safe(estimate: Estimate, target: Odds) -> Bool {
   scaled_value(estimate.high, target) <= scaled_value(target, estimate.high)
+}
+
+// The upper end is above the target, and the lower end isn't known to be.
+pub spec fn is_unsettled(estimate: Estimate, target: Odds) -> Bool {
+  not is_safe(estimate, target)
+    and if estimate.low is some(low) {
+      scaled_value(low, target) <= scaled_value(target, low)
+    } else {
+      true
+    }
 }

@@ -116,16 +116,8 @@ fn Report.conclusion(self) -> Text {
       """
   }
 
-  for at, candidate in @candidates {
-    is_cheaper = if best is some(chosen) {
-      candidate.fleet.cost < @candidates[chosen].fleet.cost
-    } else {
-      true
-    }
-
-    if is_cheaper and choice.verdict(candidate.estimate, @target) == :unsure {
-      text.add("Plan {at + 1} may meet the target. More --trials would narrow its range.\n")
-    }
+  for at in choice.worth_more_trials(@candidates, @target) {
+    text.add("Plan {at + 1} may meet the target. More --trials would narrow its range.\n")
   }
 
   text
