@@ -13,6 +13,13 @@ import ./plan { Fleet, Plan, Problem }
 import ./report { Report }
 
 fn compare_plans(options: Options) -> Report {
+  // The report is about the target and all of the plans that were asked for.
+  claim if succeeds {
+    identical(result.options, options)
+      and result.target == Odds.truncated(options.target)
+      and identical(result.candidates, estimate_all(options.request().plans, options))
+  }
+
   request = options.request()
   candidates = estimate_all(request.plans, options)
   target = Odds.truncated(options.target)
@@ -23,6 +30,32 @@ fn compare_plans(options: Options) -> Report {
 fn estimate_all(plans: [Plan], options: Options) -> List<Candidate> {
   claim before estimate.estimate(_, _, sampling) {
     identical(sampling, options.sampling(plans.size))
+  }
+
+  // No plan is dropped or made up, and each is judged by its own fleet's odds.
+  claim if succeeds {
+    result.size == plans.size and every plan in plans {
+      any candidate in result { identical(candidate.fleet.plan, plan) }
+    }
+  }
+
+  claim if succeeds {
+    every candidate in result {
+      identical(candidate.fleet, Fleet.new(candidate.fleet.plan, options.site()))
+    }
+  }
+
+  claim if succeeds {
+    every candidate in result {
+      identical(
+        candidate.estimate,
+        estimate.estimate(
+          candidate.fleet.model,
+          candidate.fleet.groups,
+          options.sampling(plans.size),
+        ),
+      )
+    }
   }
 
   fleets = plans.map(plan => Fleet.new(plan, options.site())).sorted_by(fleet => fleet.cost)
@@ -38,6 +71,16 @@ fn complain(exit_code: u8, message: Str) -> u8 {
 }
 
 fn main() -> u8 {
+  // A script can trust the exit code. Once the command line is read, it's 0 or 1 only if the whole
+  // report was printed, and then it's 0 exactly when a plan in that report meets the target.
+  claim result > 1 or cli.read<Options> failed _ or any compare_plans(_) returned report {
+    io.printed() == report.text().bytes and (result == 0) == report.has_safe_plan()
+  }
+
+  claim before compare_plans(compared) {
+    any cli.read<Options>(_, _, _, _, _) returned options { identical(compared, options) }
+  }
+
   options = cli.read<Options>("scrub-odds") catch e { return cli.report(e) }
   report = compare_plans(options) catch e {
     return match e {

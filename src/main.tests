@@ -25,7 +25,9 @@ fn causes(report: Str) -> Str {
   after
 }
 
-fn number(cell: Str) -> F64 { cell.to_float() else panic("{cell} isn't a number") }
+fn number(cell: Str) -> F64 {
+  cell.replace(",", "").to_float() else panic("{cell} isn't a number")
+}
 
 test "a whole report" with scenarios {
   expected = """
@@ -82,6 +84,40 @@ test "the recommendation turns on the printed upper end, and not on the estimate
     expect unmet.stdout.ends_with(
       "Plan 1 may meet the target. More --trials would narrow its range.\n"
     )
+  }
+}
+
+// This goes by the printed table alone, as a reader would. So few trials leave some plans unsure.
+test "the verdicts, the pick, the hints and the exit code all follow from the table"
+    with scenarios {
+  target = each(1.0, 1.4e-4, 5e-6, 2e-9, 1.6e-10, 1.4e-13, 1.3e-13, 1e-40)
+  plans = "--width 6,10,20 --parity 1,2,3,4 --scrub-days 7,30,never"
+  result = run("{plans} --trials 100 --target {target}")
+  rows = List.filled_by(36, at => row(result.stdout, at + 1))
+  for cells in rows {
+    (low, high) = (number(cells[9]), number(cells[10]))
+    expect cells[11]
+      == if high <= target { "meets" } else if low > target { "misses" } else { "unsure" }
+  }
+
+  expect rows.map(cells => number(cells[7])).is_sorted()
+  pick = rows
+    .filter(cells => cells[11] == "meets")
+    .min_by(cells => (number(cells[7]), number(cells[10])))
+  expect result.exit_code == if pick is none { 1 } else { 0 }
+  if pick is some(cells) {
+    expect result.stdout.contains("\nRecommended: plan {cells[0]}, ")
+    expect result.stdout.contains(
+      "costs {cells[7]} a year, and its odds of a loss are at most {cells[10]}."
+    )
+  } else {
+    expect not result.stdout.contains("Recommended")
+  }
+
+  for cells in rows {
+    is_cheaper = if pick is some(picked) { number(cells[7]) < number(picked[7]) } else { true }
+    expect result.stdout.contains("Plan {cells[0]} may meet")
+      == (is_cheaper and cells[11] == "unsure")
   }
 }
 

@@ -61,6 +61,13 @@ pub fn Fleet.new(plan: Plan, site: Site) -> Fleet {
         < site.data_tb.units
   }
 
+  // What's simulated has the layout that's printed.
+  claim if succeeds {
+    identical(result.plan, plan)
+      and result.model.width == plan.width
+      and result.model.parity == plan.parity
+  }
+
   data_drives = site.data_tb.units.ceil_div(site.drive_tb.units)
   groups = data_drives.ceil_div(plan.width - plan.parity)
   drives = groups.checked_mul(plan.width) else fail Problem.too_many_drives

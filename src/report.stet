@@ -17,7 +17,13 @@ pub data Report {
 
 pub fn Report.recommended(self) -> Int? { choice.recommend(@candidates, @target) }
 
+pub spec fn Report.has_safe_plan(self) -> Bool {
+  any candidate in @candidates { choice.is_safe(candidate.estimate, @target) }
+}
+
 pub fn Report.text(self) -> Text {
+  claim result.ends_with(@conclusion())
+
   [@heading(), @plan_table(), @cause_table(), @conclusion()].join("\n")
 }
 
@@ -104,18 +110,32 @@ fn describe_cause(cause: Cause) -> Text {
   if before.is_empty() { last } else { "{before.join(" and ")}, then {last}" }
 }
 
-fn Report.conclusion(self) -> Text {
-  best = @recommended()
-  var text = "No plan is recommended, since none has an upper end that meets the target.\n"
-  if best is some(at) {
+fn Report.recommendation(self) -> Text {
+  // The number, layout, cost and odds that are printed are all those of the plan that was picked.
+  claim if choice.recommend(@candidates, @target) is some(at) {
     Candidate { fleet, estimate } = @candidates[at]
-    text = """
-      Recommended: plan {at + 1}, {describe_plan(fleet.plan)}.
-      It costs {fleet.cost.text().with_commas()} a year, and its odds of a loss are at most {estimate.high}.
-
-      """
+    result.starts_with("Recommended: plan {at + 1}, {describe_plan(fleet.plan)}.\n")
+      and result.ends_with(
+        "It costs {fleet.cost.text().with_commas()} a year, and its odds of a loss are at most {estimate.high}.\n"
+      )
+  } else {
+    result.starts_with("No plan is recommended")
   }
 
+  at = @recommended()
+    else return "No plan is recommended, since none has an upper end that meets the target.\n"
+  Candidate { fleet, estimate } = @candidates[at]
+  """
+    Recommended: plan {at + 1}, {describe_plan(fleet.plan)}.
+    It costs {fleet.cost.text().with_commas()} a year, and its odds of a loss are at most {estimate.high}.
+
+    """
+}
+
+fn Report.conclusion(self) -> Text {
+  claim result.starts_with(@recommendation())
+
+  var text = @recommendation()
   for at in choice.worth_more_trials(@candidates, @target) {
     text.add("Plan {at + 1} may meet the target. More --trials would narrow its range.\n")
   }
