@@ -1,11 +1,12 @@
+import ./helpers { odds_of }
 import ./plan { DriveType, Money, Plan }
 import ./reference
 
 const target = Odds { digits: 100, exponent: -6 }
 
 fn range(low: F64, high: F64) -> Estimate {
-  lower = if low > 0.0 { some(Odds.truncated(low)) } else { none }
-  Estimate { likely: lower, low: lower, high: Odds.truncated(high), causes: [] }
+  lower = if low > 0.0 { some(odds_of(low)) } else { none }
+  Estimate { likely: lower, low: lower, high: odds_of(high), causes: [] }
 }
 
 fn judged(low: F64, high: F64) -> Verdict { verdict(range(low, high), target) }

@@ -7,7 +7,6 @@ import io
 import system
 import ./choice { Candidate }
 import ./estimate
-import ./odds { Odds }
 import ./options { InvalidOption, Options }
 import ./plan { Fleet, Plan, Problem }
 import ./report { Report }
@@ -16,14 +15,12 @@ fn compare_plans(options: Options) -> Report {
   // The report is about the target and all of the plans that were asked for.
   claim if succeeds {
     identical(result.options, options)
-      and result.target == Odds.truncated(options.target)
       and identical(result.candidates, estimate_all(options.request().plans, options))
   }
 
   request = options.request()
   candidates = estimate_all(request.plans, options)
-  target = Odds.truncated(options.target)
-  Report { options, target, candidates, impossible: request.impossible }
+  Report { options, candidates, impossible: request.impossible }
 }
 
 // Returns the plans in order of cost. A plan that's refused is found before any trial is run.

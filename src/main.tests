@@ -1,6 +1,7 @@
 // These tests run the real main on a simulated machine.
 import server/scenarios { CommandResult, run_command, start_command }
 import ./estimate { Estimate }
+import ./helpers { odds_of }
 import ./model { Model }
 import ./plan { DriveType }
 import ./reference
@@ -118,6 +119,17 @@ test "the verdicts, the pick, the hints and the exit code all follow from the ta
     is_cheaper = if pick is some(picked) { number(cells[7]) < number(picked[7]) } else { true }
     expect result.stdout.contains("Plan {cells[0]} may meet")
       == (is_cheaper and cells[11] == "unsure")
+  }
+}
+
+// As a float, either of the smaller targets would be rounded up to 5e-324.
+test "a target that's too small for a float isn't loosened" with scenarios {
+  plan = "--width 128 --parity 88 --trials 2000 --years 100"
+  met = run("{plan} --target 5e-324")
+  expect met.exit_code == 0 and met.stdout.ends_with("at most 4.39e-324.\n")
+  for target in ["2.50e-324", "4.38e-324"] {
+    unmet = run("{plan} --target {target}")
+    expect unmet.exit_code == 1 and unmet.stdout.contains("against a target of {target}.")
   }
 }
 
@@ -287,7 +299,7 @@ test "the ends of every range give odds or a refusal, and never a panic" {
   options = Options {
     width: "",
     parity: "",
-    target: 1.0,
+    target: odds_of(1.0),
     damage_rate: each(0.0, 1e-30, 1e30),
     years: each(1e-30, 1.0, 1e30),
     trials: 5,
@@ -296,7 +308,7 @@ test "the ends of every range give odds or a refusal, and never a panic" {
 
   [candidate] = (estimate_all([plan], options) catch Problem(_) { return }) else panic("one plan")
   Estimate { likely, low, high, .. } = candidate.estimate
-  expect high.is_at_most(Odds.truncated(1.0))
+  expect high.is_at_most(odds_of(1.0))
   if likely is some(middle) {
     expect low is some(lower) and lower.is_at_most(middle) and middle.is_at_most(high)
   }

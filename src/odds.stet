@@ -30,16 +30,25 @@ pub fn Odds.from_ln(ln_odds: F64, rounding: Rounding) -> Odds {
   }
 }
 
-// Drops the digits after the third. This works on the decimal that the float was read from, so that
-// a target of 1e-6 doesn't become 9.99e-7.
-pub fn Odds.truncated(chance: F64) -> Odds {
-  require 0.0 < chance <= 1.0
+pub Odds is FromText {
+  misfit = "has to be a number above 0 and at most 1, such as 1e-6"
 
-  (all_digits, last_place) = chance.decimal_digits() else panic("a chance is finite")
-  var digits = all_digits, exponent = last_place + 2
-  while digits > 999 { (digits, exponent) = (digits / 10, exponent + 1) }
-  while digits < 100 { (digits, exponent) = (digits * 10, exponent - 1) }
-  Odds { digits, exponent }
+  // Reads a decimal number, and drops the digits after the third. It doesn't go by way of a float,
+  // which could round a target up, and would double one as small as 2.5e-324.
+  fn read(text: Str) -> Odds? {
+    lower = text.lower_ascii()
+    (number, power) = lower.trim_prefix("+").cut('e')
+    (whole, fraction) = number.cut('.')
+    all_digits = "{whole}{fraction else ""}"
+    if not all_digits.bytes.all(byte => byte.is_digit()) { return none }
+
+    significant = all_digits.trim_chars("0")
+    leading_zeros = all_digits.skip(0, "0")
+    digits = try Digits.of(try significant.first_bytes(3).pad_end(3, '0').to_int())
+    exponent = try (try (power else "0").to_int()).checked_add(whole.size - leading_zeros - 1)
+    is_above_one = exponent > 0 or (exponent == 0 and significant != "1")
+    if is_above_one { none } else { Odds { digits, exponent } }
+  }
 }
 
 pub fn Odds.is_at_most(self, other: Odds) -> Bool {

@@ -3,9 +3,8 @@ import cli
 import ./estimate { Sampling, Trials }
 import ./group { Parity }
 import ./model { Width }
+import ./odds { Odds }
 import ./plan { Amount, DriveType, Kilobytes, Plan, Positive, Site, Terabytes }
-
-pub type Target = F64 where 0.0 < it <= 1.0, "has to be above 0 and at most 1"
 
 // It starts at 1, so that 0.95 isn't taken for 95%.
 pub type Confidence = F64
@@ -16,7 +15,7 @@ pub type Confidence = F64
 pub data Options {
   width: Text,                    // pieces in a stripe, counting parity
   parity: Text,                   // parity pieces in a stripe
-  target: Target,                 // the highest acceptable odds of any loss within --years
+  target: Odds,                   // the highest acceptable odds of any loss within --years
   failure_percent: Text = "1.5",  // failures a year for every 100 drives, for each type of drive
   drive_cost: Text = "60",        // a drive's price for a year, for each type of drive
   rebuild_speed: Text = "100",    // MB/s at which a failed drive is rebuilt

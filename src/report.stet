@@ -2,23 +2,17 @@
 import unicode { Align }
 import ./choice { Candidate }
 import ./history { Cause }
-import ./odds { Odds }
 import ./options { Layout, Options }
 import ./plan { Plan }
 
 const causes_shown = 3
 
-pub data Report {
-  options: Options,
-  target: Odds,
-  candidates: List<Candidate>,
-  impossible: List<Layout>,
-}
+pub data Report { options: Options, candidates: List<Candidate>, impossible: List<Layout> }
 
-pub fn Report.recommended(self) -> Int? { choice.recommend(@candidates, @target) }
+pub fn Report.recommended(self) -> Int? { choice.recommend(@candidates, @options.target) }
 
 pub spec fn Report.has_safe_plan(self) -> Bool {
-  any candidate in @candidates { choice.is_safe(candidate.estimate, @target) }
+  any candidate in @candidates { choice.is_safe(candidate.estimate, @options.target) }
 }
 
 pub fn Report.text(self) -> Text {
@@ -32,7 +26,7 @@ fn Report.heading(self) -> Text {
   drive_tb = @options.drive_tb.text().without_trailing_zeros()
   damage = quantity(@options.damage_rate, "piece")
   var text = """
-    Odds of losing any of {data_tb} TB within {quantity(@options.years, "year")}, against a target of {@target}.
+    Odds of losing any of {data_tb} TB within {quantity(@options.years, "year")}, against a target of {@options.target}.
     A drive holds {drive_tb} TB in pieces of {@options.piece_kb} KB. Hidden damage spoils {damage} a year on each.
     Trials per plan: {@options.trials.with_commas()}. Seed: {@options.seed}. Confidence that all ranges hold: {@options.confidence}%.
 
@@ -61,7 +55,7 @@ fn Report.plan_table(self) -> Text {
       if estimate.likely is some(odds) { "{odds}" } else { "none seen" },
       if estimate.low is some(odds) { "{odds}" } else { "unknown" },
       "{estimate.high}",
-      choice.verdict(estimate, @target).name,
+      choice.verdict(estimate, @options.target).name,
     ])
   }
 
@@ -112,7 +106,7 @@ fn describe_cause(cause: Cause) -> Text {
 
 fn Report.recommendation(self) -> Text {
   // The number, layout, cost and odds that are printed are all those of the plan that was picked.
-  claim if choice.recommend(@candidates, @target) is some(at) {
+  claim if choice.recommend(@candidates, @options.target) is some(at) {
     Candidate { fleet, estimate } = @candidates[at]
     result.starts_with("Recommended: plan {at + 1}, {describe_plan(fleet.plan)}.\n")
       and result.ends_with(
@@ -136,7 +130,7 @@ fn Report.conclusion(self) -> Text {
   claim result.starts_with(@recommendation())
 
   var text = @recommendation()
-  for at in choice.worth_more_trials(@candidates, @target) {
+  for at in choice.worth_more_trials(@candidates, @options.target) {
     text.add("Plan {at + 1} may meet the target. More --trials would narrow its range.\n")
   }
 

@@ -1,4 +1,5 @@
 import ./estimate { CauseCount, Estimate }
+import ./helpers { odds_of }
 import ./plan { DriveType, Fleet, Money }
 import ./reference
 
@@ -10,15 +11,15 @@ fn report_of(offers: [Offer], causes: [CauseCount] = []) -> Report {
     (cost, low, high) = offers[at]
     drive = DriveType { failure_percent: 1.0, cost: 1.0 }
     plan = Plan { width: at + 3, parity: 2, drive, rebuild_speed: 50.0, scrub_days: none }
-    lower = if low > 0.0 { some(Odds.truncated(low)) } else { none }
+    lower = if low > 0.0 { some(odds_of(low)) } else { none }
     Candidate {
       fleet: Fleet { plan, model: reference.busy_model(), groups: 1, drives: plan.width, cost },
-      estimate: Estimate { likely: lower, low: lower, high: Odds.truncated(high), causes },
+      estimate: Estimate { likely: lower, low: lower, high: odds_of(high), causes },
     }
   })
 
-  options = Options { width: "", parity: "", target: 1e-6 }
-  Report { options, target: Odds.truncated(1e-6), candidates, impossible: [] }
+  options = Options { width: "", parity: "", target: odds_of(1e-6) }
+  Report { options, candidates, impossible: [] }
 }
 
 test "more trials are suggested only for unsure plans that are cheaper than the pick" {
