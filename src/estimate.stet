@@ -104,5 +104,8 @@ fn fleet_odds(share: F64, ln_weight: F64, groups: Int, rounding: Rounding) -> Od
   if ln_sum < F64.epsilon().ln() { return Odds.from_ln(ln_sum, rounding) }
 
   fleet = -(F64(groups) * (-ln_group.exp()).log1p()).expm1()
+
+  // A loss is never certain, so a lower end mustn't be left at 1 by the float's own rounding.
+  if rounding == :down and fleet > 0.999 { return Odds { digits: 999, exponent: -1 } }
   Odds.from_ln(fleet.ln(), rounding)
 }

@@ -118,3 +118,24 @@ test "at the default number of trials, counts scatter as independent trials woul
   // Independent trials are outside these limits less than one time in 100.
   expect 0.55 < squared_errors / F64(seeds) < 1.55
 }
+
+// When every one of a trillion trials counts, the range is far narrower than the last digit.
+fn sharp_estimate(group_odds: F64, groups: Int) -> Estimate {
+  trials = 1_000_000_000_000
+  count = CauseCount { cause: Cause { missing: 0, damaged: 0, last: :failure }, losses: trials }
+  weigh([count], group_odds.ln(), groups, Sampling { trials, seed: 1, miss_chance: 0.05 })
+}
+
+test "a fleet's range is rounded outward, to the nearest figures that hold its odds" {
+  group_odds = each(1.2341e-200, 9.8769e-30, 5.5551e-17, 3.3338e-16, 7.7772e-14, 4.4447e-12)
+  groups = each(1, 7, 1003, 100_000_000_003)
+  exact = reference.at_least_once(group_odds, groups)
+  found = sharp_estimate(group_odds, groups)
+  expect value(found.low) <= exact <= value(found.high)
+  expect value(found.high) - value(found.low) <= 0.01 * exact
+}
+
+test "a loss is never called certain, though a float can't tell its odds from 1" {
+  found = sharp_estimate(0.5, each(20, 52, 53, 54, 1_000_000))
+  expect value(found.low) == 0.999 and value(found.high) == 1.0
+}
