@@ -13,9 +13,11 @@ test "with only hits, there's still some doubt" {
 }
 
 test "with many hits, it's 2.72 standard errors each way" {
-  interval = chance_interval(500_000, 1_000_000, 0.05)
-  expect interval.low.is_near(0.5 - 2.716 * 0.0005, 1e-6)
-  expect interval.high.is_near(0.5 + 2.716 * 0.0005, 1e-6)
+  trials = each(1_000_000, 100_000_000, 1_000_000_000_000)
+  error = 0.5 / F64(trials).sqrt()
+  interval = chance_interval(trials / 2, trials, 0.05)
+  expect interval.low.is_near(0.5 - 2.716 * error, 0.002 * error)
+  expect interval.high.is_near(0.5 + 2.716 * error, 0.002 * error)
 }
 
 // This adds up the exact probability of every count whose interval would miss.
@@ -37,4 +39,24 @@ test "each end misses the true chance no more often than it may" {
 
 test "a tiny chance of missing doesn't overflow" {
   expect chance_interval(1000, 1000, 5e-324).low.is_near(0.475, 0.001)
+}
+
+// Each count's probability comes from the one before, by logarithms, since most would underflow.
+test "at the default number of trials, each end misses no more often than it may" {
+  trials = 100_000
+  chance = each(2e-5, 0.003, 0.33, 0.93, 0.9999)
+  miss_chance = each(0.05, 1e-6)
+  var too_low = 0.0, too_high = 0.0, total = 0.0, ln_odds = F64(trials) * (-chance).log1p()
+  for hits in 0..=trials {
+    odds = ln_odds.exp()
+    total += odds
+    ln_odds += (F64(trials - hits) / F64(hits + 1) * chance / (1.0 - chance)).ln()
+    if odds < 1e-18 { continue }
+    interval = chance_interval(hits, trials, miss_chance)
+    if interval.high < chance { too_low += odds }
+    if interval.low > chance { too_high += odds }
+  }
+
+  expect total.is_near(1.0, 1e-6)
+  expect too_low <= miss_chance / 2.0 and too_high <= miss_chance / 2.0
 }

@@ -41,3 +41,15 @@ test "a bad list is refused" {
   expect refusal("--failure-percent 1,2")
     == "--drive-cost needs one price for each --failure-percent"
 }
+
+test "each of the site's options is passed on, above its default or below" {
+  (scale, piece_kb) = each((0.001, 4), (5000.0, 65_536))
+  sizes = "--data-tb {2.0 * scale} --drive-tb {3.0 * scale} --piece-kb {piece_kb}"
+  prices = "--scrub-cost {4.0 * scale} --rebuild-cost {5.0 * scale}"
+  line = "--width 8 --parity 2 --target 1 --damage-rate {6.0 * scale} --years {7.0 * scale} {sizes} {prices}"
+  site = cli.parse<Options>("scrub-odds", line.words().list()).site()
+  expect F64(site.data_tb.units) == 2000.0 * scale and F64(site.drive_tb.units) == 3000.0 * scale
+  expect site.piece_kb == piece_kb
+  expect site.scrub_cost == 4.0 * scale and site.rebuild_cost == 5.0 * scale
+  expect site.damage_rate == 6.0 * scale and site.years == 7.0 * scale
+}

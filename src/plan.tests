@@ -46,3 +46,18 @@ test "what can't be counted or timed is refused" {
   expect Fleet.new(Plan { ..plan, scrub_days: 1e-6 }, site) fails :scrub_too_often
   expect Fleet.new(plan, Site { ..site, damage_rate: 1e8 }) fails :too_many_faults
 }
+
+test "the limits on the clock are at a billion steps" {
+  // A rebuild at 100 MB/s takes 180,000 s, and five years are 157,788,000 s.
+  expect Fleet.new(Plan { ..plan, rebuild_speed: 1.14e8 }, site) succeeds
+  expect Fleet.new(Plan { ..plan, rebuild_speed: 1.15e8 }, site) fails :rebuild_too_fast
+  expect Fleet.new(Plan { ..plan, scrub_days: 1.83e-6 }, site) succeeds
+  expect Fleet.new(Plan { ..plan, scrub_days: 1.82e-6 }, site) fails :scrub_too_often
+  expect Fleet.new(plan, Site { ..site, damage_rate: 1.99e7 }) succeeds
+  expect Fleet.new(plan, Site { ..site, damage_rate: 2.01e7 }) fails :too_many_faults
+}
+
+test "a drive's last piece counts even if it's short" {
+  (piece_kb, stripes) = each((1, 1_000_000), (300_000, 4), (1_000_000, 1), (2_000_000, 1))
+  expect Fleet.new(plan, Site { ..site, drive_tb: 0.001, piece_kb }).model.stripes == stripes
+}
