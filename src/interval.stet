@@ -8,8 +8,8 @@ pub data Interval { low: F64, high: F64 }
 // The true chance is outside the result with a probability of at most `miss_chance`.
 pub fn chance_interval(hits: Int, trials: Int, miss_chance: F64) -> Interval {
   require 0 <= hits <= trials, trials >= 1, 0.0 < miss_chance < 1.0
-  tested claim 0.0 <= result.low <= F64(hits) / F64(trials) <= result.high <= 1.0
-  tested claim result.high > 0.0
+  claim 0.0 <= result.low <= F64(hits) / F64(trials) <= result.high <= 1.0
+  claim result.high > 0.0
 
   share = F64(hits) / F64(trials)
   limit = ((2.0).ln() - miss_chance.ln()) / F64(trials)
@@ -18,10 +18,24 @@ pub fn chance_interval(hits: Int, trials: Int, miss_chance: F64) -> Interval {
 
 // Bisects from `share` toward `extreme`, for the nearest chance that the trials rule out.
 fn edge(share: F64, extreme: F64, limit: F64) -> F64 {
+  proved require 0.0 <= share <= 1.0, extreme == 0.0 or extreme == 1.0
+  claim if extreme == 0.0 {
+    0.0 <= result <= share
+  } else {
+    share <= result <= 1.0 and result > 0.0
+  }
+
   var plausible = share, ruled_out = extreme
   loop {
+    invariant if extreme == 0.0 {
+      0.0 <= ruled_out <= plausible <= share
+    } else {
+      share <= plausible <= ruled_out <= 1.0 and ruled_out > 0.0
+    }
+
     middle = (plausible + ruled_out) / 2.0
-    if middle == plausible or middle == ruled_out { return ruled_out }
+    is_between = plausible < middle < ruled_out or ruled_out < middle < plausible
+    if not is_between { return ruled_out }
     if divergence(share, middle) > limit { ruled_out = middle } else { plausible = middle }
   }
 }
