@@ -44,7 +44,14 @@ fn count_losses(model: Model, forcing: Forcing?, sampling: Sampling) -> List<Cau
     sampling.trials.ceil_div(batch_size),
     parts,
     Map<Cause, Int>(),
-    (edit counts, batch) => run_batch(model, forcing, sampling, batch, edit counts),
+    (edit counts, batch) => {
+      claim run_batch.calls.size == 1
+      claim before run_batch(_, _, given, number, _) {
+        identical(given, sampling) and number == batch
+      }
+
+      run_batch(model, forcing, sampling, batch, edit counts)
+    },
     (edit counts, take later) => {
       for cause, losses in later { counts.get_or_insert(cause, 0) += losses }
     },

@@ -65,6 +65,24 @@ test "odds that are too small for a float aren't zero" {
   expect found.high.exponent == -701
 }
 
+// By the same formula, this is 256 * 1e-3 * (1e-3 * 1e-4)^255, less the 0.01% of the life that's
+// too early for all the failures to fit.
+test "the longest chain gets the formula's odds" {
+  model = Model {
+    width: 256,
+    parity: 255,
+    stripes: 1,
+    failure_rate: 1e-3,
+    damage_rate: 0.0,
+    rebuild_time: 1e-4,
+    scrub_interval: 0.1,
+    years: 1.0,
+  }
+
+  found = estimate(model, 1, Sampling { trials: 1000, seed: 1, miss_chance: 0.05 })
+  expect found.likely == Odds { digits: 256, exponent: -1786 }
+}
+
 test "exactly the trials that were asked for are run" {
   certain_loss = Model { ..busy_model(), parity: 0, years: 1000.0 }
   trials = each(1, batch_size - 1, batch_size, batch_size + 1, (parts + 1) * batch_size + 3)
