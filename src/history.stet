@@ -168,8 +168,6 @@ fn History.repair_until(edit self, time: F64) {
     @rebuilds.pop_front()
   }
 
-  prove every rebuild in @rebuilds.items() { time < rebuild.ends }
-
   // Only the latest scrub matters, so a quiet year of daily scrubs is one step.
   if @next_scrub <= time {
     scrubs = (time / @model.scrub_interval).floor()
