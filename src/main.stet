@@ -74,6 +74,10 @@ fn main() -> u8 {
     io.printed() == report.text().bytes and (result == 0) == report.has_safe_plan()
   }
 
+  claim result <= 1
+    or cli.read<Options> failed _
+    or compare_plans failed _
+    or io.with_stdout failed _
   claim before compare_plans(compared) {
     any cli.read<Options>(_, _, _, _, _) returned options { identical(compared, options) }
   }
