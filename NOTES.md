@@ -14,7 +14,8 @@
 6. The same command prints the same report, on any number of cores.
 
 ## Other rules
-- Odds have three significant digits. A range is rounded outward and a target is cut down to three digits, and the verdict goes by those printed figures.
+- Odds have three significant digits. A range is rounded outward and a target is cut down to three digits, and the verdict goes by those printed figures. A lower end is at most 9.99e-1, since a loss is never certain.
+- A target is above 0 and at most 1. It's read exactly as it's written, even if it's too small for a float.
 - The confidence covers all of a run's ranges at once, so listing more plans widens each range. It doesn't change a plan's estimate.
 - Plans are listed by cost, to the cent. Of those that meet the target and cost the same, the one with the lowest upper end is recommended, and then the first.
 - If a plan is `unsure`, and it's cheaper than the recommended one or none is recommended, the report says that more trials would narrow its range.
