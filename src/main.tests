@@ -88,6 +88,14 @@ test "the recommendation turns on the printed upper end, and not on the estimate
   }
 }
 
+// The odds are 8 * 1.001e-11 * 5, or 4.004e-10. So the upper end can't get below 4.01e-10.
+test "more trials aren't suggested when no number of them would do" with scenarios {
+  plan = "--width 8 --parity 0 --data-tb 128 --failure-percent 1.001e-9 --damage-rate 0"
+  result = run("{plan} --scrub-days never --trials 10000 --target {each("4e-10", "4.009e-10")}")
+  expect row(result.stdout, 1)[9..].join(" ") == "4.00e-10 4.01e-10 unsure"
+  expect result.exit_code == 1 and not result.stdout.contains("More --trials")
+}
+
 // This goes by the printed table alone, as a reader would. So few trials leave some plans unsure.
 test "the verdicts, the pick, the hints and the exit code all follow from the table"
     with scenarios {
