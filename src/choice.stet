@@ -60,6 +60,14 @@ pub fn worth_more_trials(candidates: [Candidate], target: Odds) -> List<Int> {
       })
   }
 
+  // Nobody is sent to run more trials in vain: there's a narrower range that would meet the target.
+  claim every at in result {
+    any high: Odds {
+      is_safe(Estimate { ..candidates[at].estimate, high }, target)
+        and starts_below(candidates[at].estimate, high)
+    }
+  }
+
   best = recommend(candidates, target)
   var positions = List<Int>()
   for at, candidate in candidates {
@@ -88,4 +96,9 @@ pub spec fn is_unsettled(estimate: Estimate, target: Odds) -> Bool {
     } else {
       true
     }
+}
+
+// The lower end is less than these odds, as exact numbers, or else it's unknown.
+spec fn starts_below(estimate: Estimate, odds: Odds) -> Bool {
+  if estimate.low is some(low) { scaled_value(low, odds) < scaled_value(odds, low) } else { true }
 }
