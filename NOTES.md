@@ -18,7 +18,7 @@
 - A target is above 0 and at most 1. It's read exactly as it's written, even if it's too small for a float.
 - The confidence covers all of a run's ranges at once, so listing more plans widens each range. It doesn't change a plan's estimate.
 - Plans are listed by cost, to the cent. Of those that meet the target and cost the same, the one with the lowest upper end is recommended, and then the first.
-- If a plan is `unsure`, and it's cheaper than the recommended one or none is recommended, the report says that more trials would narrow its range.
+- If a plan is `unsure`, and it's cheaper than the recommended one or none is recommended, the report says that more trials would narrow its range. It doesn't if the plan's lower end is already at the target, since no number of trials would then get it recommended.
 - A plan with no losses shows `none seen` as its estimate and `unknown` as its lower end.
 - A plan shows up to three causes, and leaves out those below 1% of its losses. Their shares have no range of their own, so the counts are shown beside them.
 - A combination whose parity isn't below its width is left out, and named in the report. If all are, the run is refused.

@@ -5,7 +5,7 @@ import ./plan { Fleet }
 
 pub data Candidate { fleet: Fleet, estimate: Estimate }
 
-// A plan is `unsure` if the target is inside its range, so that more trials might settle it.
+// A plan is `unsure` if the target is inside its range, or at its lower end.
 pub type Verdict = meets | unsure | misses
 
 pub fn verdict(estimate: Estimate, target: Odds) -> Verdict {
@@ -55,9 +55,11 @@ pub fn worth_more_trials(candidates: [Candidate], target: Odds) -> List<Int> {
   claim every at in result { 0 <= at < candidates.size }
   claim every at, candidate in candidates {
     result.has(at)
-      == (is_unsettled(candidate.estimate, target) and every other in candidates {
-        if is_safe(other.estimate, target) { candidate.fleet.cost < other.fleet.cost }
-      })
+      == (is_unsettled(candidate.estimate, target)
+        and starts_below(candidate.estimate, target)
+        and every other in candidates {
+          if is_safe(other.estimate, target) { candidate.fleet.cost < other.fleet.cost }
+        })
   }
 
   // Nobody is sent to run more trials in vain: there's a narrower range that would meet the target.
@@ -72,6 +74,9 @@ pub fn worth_more_trials(candidates: [Candidate], target: Odds) -> List<Int> {
   var positions = List<Int>()
   for at, candidate in candidates {
     if best is some(chosen) and candidate.fleet.cost >= candidates[chosen].fleet.cost { continue }
+
+    // An upper end is rounded up, so it can't come down as far as the lower end.
+    if candidate.estimate.low is some(low) and target.is_at_most(low) { continue }
     if verdict(candidate.estimate, target) == :unsure { positions.push(at) }
   }
 

@@ -126,7 +126,7 @@ test "the verdicts, the pick, the hints and the exit code all follow from the ta
   for cells in rows {
     is_cheaper = if pick is some(picked) { number(cells[7]) < number(picked[7]) } else { true }
     expect result.stdout.contains("Plan {cells[0]} may meet")
-      == (is_cheaper and cells[11] == "unsure")
+      == (is_cheaper and cells[11] == "unsure" and number(cells[9]) < target)
   }
 }
 

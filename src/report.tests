@@ -42,11 +42,12 @@ test "more trials are suggested only for unsure plans that are cheaper than the 
     """
 }
 
-test "with no pick, more trials are suggested for every unsure plan" {
-  expect report_of([(10, 1e-6, 2e-6), (20, 1.01e-6, 2e-6), (30, 0.0, 1.0)]).conclusion() == """
+test "with no pick, more trials are suggested for every plan that starts below the target" {
+  offers: List<Offer> = [(10, 1e-6, 2e-6), (20, 1.01e-6, 2e-6), (30, 0.0, 1.0), (40, 9.99e-7, 2e-6)]
+  expect report_of(offers).conclusion() == """
     No plan is recommended, since none has an upper end that meets the target.
-    Plan 1 may meet the target. More --trials would narrow its range.
     Plan 3 may meet the target. More --trials would narrow its range.
+    Plan 4 may meet the target. More --trials would narrow its range.
 
     """
 }
