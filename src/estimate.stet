@@ -32,6 +32,14 @@ pub fn Estimate.losses(self) -> Int { @causes.sum(count => count.losses) }
 pub fn estimate(model: Model, groups: Int, sampling: Sampling) -> Estimate {
   require groups >= 1
 
+  // The trials are run as they were asked for, and the range is drawn from their counts.
+  claim before count_losses(_, _, given) { identical(given, sampling) }
+  claim before weigh(causes, _, fleet_groups, given) {
+    identical(given, sampling)
+      and fleet_groups == groups
+      and any count_losses(_, _, _) returned counted { counted == causes }
+  }
+
   // With a weight of 1 or more, forcing would see fewer losses than natural trials do.
   forcing = Forcing.new(model)
   is_forced = forcing.ln_weight < 0.0
@@ -91,6 +99,13 @@ fn weigh(
   groups: Int,
   sampling: Sampling,
 ) -> Estimate {
+  claim interval.chance_interval.calls.size == 1
+  claim before interval.chance_interval(hits, trials, miss_chance) {
+    hits == causes.sum(count => count.losses)
+      and trials == sampling.trials
+      and identical(miss_chance, sampling.miss_chance)
+  }
+
   losses = causes.sum(count => count.losses)
   range = interval.chance_interval(losses, sampling.trials, sampling.miss_chance)
   Estimate {

@@ -68,9 +68,9 @@ fn complain(exit_code: u8, message: Str) -> u8 {
 }
 
 fn main() -> u8 {
-  // A script can trust the exit code. Once the command line is read, it's 0 or 1 only if the whole
-  // report was printed, and then it's 0 exactly when a plan in that report meets the target.
-  claim result > 1 or cli.read<Options> failed _ or any compare_plans(_) returned report {
+  // A script can trust the exit code. It's 0 or 1 only if the whole report was printed, and then
+  // it's 0 exactly when a plan in that report meets the target. `--help` quits inside `cli.read`.
+  claim result > 1 or any compare_plans(_) returned report {
     io.printed() == report.text().bytes and (result == 0) == report.has_safe_plan()
   }
 
