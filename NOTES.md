@@ -1,31 +1,37 @@
 # Notes
 
 ## Open questions about the spec
-- **Is a loss counted for one stripe, or for all the data?** For all of it: the odds are those of losing any stripe in a fleet that holds the user's data. Layouts of different widths can't be compared fairly one group at a time.
-- **What does a plan cost?** The spec gives no prices. A plan pays each year for its drives, for the terabytes that it scrubs and for the rebuild speed that it reserves, at prices that the user can set.
-- **Does a rebuild repair the damage that it finds?** Yes, when it finishes, since it has reread every stripe. Where a rebuild leaves the other drives' damage alone and scrubs are rare, the true risk is higher: 5.6 times for `--width 100 --parity 2 --failure-percent 5 --damage-rate 0.001 --scrub-days never`, which is recommended for a target of 0.02 and would have odds of 0.10.
-- **Does damage in a group's spare room count as a loss?** Yes, every stripe is taken to hold data. That overstates the risk of data that fills little of its groups: `--width 10 --parity 2 --data-tb 1` gets 1.75e-5 and misses a target of 1e-6, where counting only the stripes in use would give 2.95e-7.
-- **Should a very long run be refused, or warned of?** It's neither, up to a billion faults in a group's life. `--width 20 --damage-rate 1000` takes about 40 s a plan on four cores, and the time grows with the rate, with nothing printed until the end.
+None.
 
 ## Rules that must always hold
-1. A stripe counts as lost exactly when its missing and damaged pieces outnumber its parity pieces. A piece that's both counts once.
+1. A stripe counts as lost exactly when its missing and damaged pieces outnumber its parity pieces, with shelves or without. A piece counts once, however it went bad.
 2. A plan is recommended only if the upper end of its estimate meets my target.
 3. If any plan meets my target, one is recommended, and no cheaper plan meets it.
 4. I'm never told that a risk is zero, whether no loss was seen or the odds are too small for a float.
-5. Making failures likelier doesn't bend the answer: the range holds the true odds at least as often as its confidence says.
+5. Making failures likelier doesn't bend the answer: the range holds the true odds at least as often as its confidence says, whatever mix of shelves, drives and damage loses the data.
 6. The same command prints the same report, on any number of cores.
+7. A failed shelf takes all of its own drives, and no others.
+8. A target is never above 1. Its type has no such value.
 
 ## Other rules
 - Odds have three significant digits. A range is rounded outward and a target is cut down to three digits, and the verdict goes by those printed figures. A lower end is at most 9.99e-1, since a loss is never certain.
-- A target is above 0 and at most 1. It's read exactly as it's written, even if it's too small for a float.
+- A target is above 0. It's read exactly as it's written, even if it's too small for a float.
 - The confidence covers all of a run's ranges at once, so listing more plans widens each range. It doesn't change a plan's estimate.
-- Plans are listed by cost, to the cent. Of those that meet the target and cost the same, the one with the lowest upper end is recommended, and then the first.
+- Plans are listed by cost, to the cent. Equally costly ones that differ only in `--per-shelf` keep its order. Of those that meet the target and cost the same, the one with the lowest upper end is recommended, and then the first.
 - If a plan is `unsure`, and it's cheaper than the recommended one or none is recommended, the report says that more trials would narrow its range. It doesn't if the plan's lower end is already at the target, since no number of trials would then get it recommended.
 - A plan with no losses shows `none seen` as its estimate and `unknown` as its lower end.
 - A plan shows up to three causes, and leaves out those below 1% of its losses. Their shares have no range of their own, so the counts are shown beside them.
 - A combination whose parity isn't below its width is left out, and named in the report. If all are, the run is refused.
 - If an option is given twice, the last one counts, even for a list. A value that's in a list twice gives its plans twice.
 - A stripe has at most 256 pieces, which is the most that a Reed-Solomon code over bytes allows, and the size of the packed state.
-- Rates, speeds, times and prices are from 1e-30 to 1e30, and damage rates and prices may also be 0, as any that's too small for a float is taken to be. A failure rate can't be 0. The confidence is a percentage, at least 1 and below 100.
-- A run is refused if a rebuild, the scrub interval or the mean time between a group's faults is under a billionth of `--years`, since the simulation's clock would be too coarse. So is one whose drives, stripes or cents don't fit in 64 bits.
+- Rates, speeds, times and prices are from 1e-30 to 1e30, and damage rates, shelf rates and prices may also be 0, as any that's too small for a float is taken to be. A drive's failure rate can't be 0. The confidence is a percentage, at least 1 and below 100.
+- A run is refused if a rebuild, the scrub interval or the mean time between a group's faults is under a billionth of `--years`, since the simulation's clock would be too coarse. So is one whose drives, stripes or cents don't fit in 64 bits. A shelf failure counts as one fault. Short of those limits, a long run is neither refused nor warned of.
 - Units are decimal, sizes in TB have at most three decimal places, and a year is 365.25 days.
+- `--per-shelf` (1 to 256), `--shelf-percent` and `--shelf-cost` go together. A run with only some of them is refused, and the message names those that are missing. With none, the report doesn't mention shelves, and the run pays nothing for them in time.
+- Each group has its own shelves, as few as will do, filled as evenly as possible. Every shelf adds to the cost. The table shows `per shelf` as it was given, and the shelves of the whole fleet.
+- Shelves fail independently, at a constant rate, even during rebuilds. A shelf's working drives all fail at that instant, and a drive that's already down keeps its rebuild's end.
+- At a shelf rate of 0, a seed gives exactly the losses that it gives without shelves.
+- If the recommended plan's fullest shelf has more drives than its parity, a warning follows its cost, before any hints, even at a shelf rate of 0.
+- In a cause that ends "a shelf fails", the drives down are those from just before it. Damage is named only if the missing drives alone would have lost nothing, and is then the worst stripe's damaged pieces on the drives that still work after the shelf has failed.
+- A cause says "down after a shelf failure" if a shelf took any of those drives down. A drive that was already down when its shelf failed wasn't taken down by it.
+- At the defaults, for widths to 40, parity to 6, any spread and shelf rates to 5%, an upper end is within 1.5 times its lower end, in under a second a plan. The widest layouts still finish with a sound range.
