@@ -10,6 +10,11 @@ Odds is Shown {
   fn text(self) -> Text { "{@digits / 100}.{(@digits % 100).zero_pad(2)}e{@exponent}" }
 }
 
+const certain = Odds { digits: 100, exponent: 0 }
+
+// The highest odds of a loss that the user will accept.
+pub type Target = Odds where it.is_at_most(certain), "has to be at most 1"
+
 pub type Rounding = down | nearest | up
 
 pub fn Odds.from_ln(ln_odds: F64, rounding: Rounding) -> Odds {

@@ -64,3 +64,10 @@ test "every short text is read as a float would be" {
     }
   }
 }
+
+test "no target is above 1, however it's made" {
+  expect Target.of(Odds { digits: 100, exponent: 0 }) is not none
+  expect Target.of(Odds { digits: 999, exponent: each(-1, -4000) }) is not none
+  expect Target.of(Odds { digits: each(101, 999), exponent: 0 }) is none
+  expect Target.of(Odds { digits: 100, exponent: each(1, Int.max_value()) }) is none
+}

@@ -3,7 +3,7 @@ import cli
 import ./estimate { Sampling, Trials }
 import ./group { Parity }
 import ./model { Width }
-import ./odds { Odds }
+import ./odds { Target }
 import ./plan { Amount, DriveType, Kilobytes, Plan, Positive, Site, Terabytes }
 
 // It starts at 1, so that 0.95 isn't taken for 95%.
@@ -15,7 +15,7 @@ pub type Confidence = F64
 pub data Options {
   width: Text,                    // pieces in a stripe, counting parity
   parity: Text,                   // parity pieces in a stripe
-  target: Odds,                   // the highest acceptable odds of any loss within --years
+  target: Target,                 // the highest acceptable odds of any loss within --years
   failure_percent: Text = "1.5",  // failures a year for every 100 drives, for each type of drive
   drive_cost: Text = "60",        // a drive's price for a year, for each type of drive
   rebuild_speed: Text = "100",    // MB/s at which a failed drive is rebuilt
