@@ -87,7 +87,7 @@ fn add_fault(edit chain: List<Fault>, time: F64, kind: FaultKind) {
 fn possible_causes(model: Model) -> List<Cause> {
   var causes = List<Cause>()
   for damaged in 0..=model.parity {
-    for last in FaultKind.all {
+    for last in [FaultKind.failure, :damage] {
       cause = Cause { missing: model.parity - damaged, damaged, last }
       if model.damage_rate > 0.0 or not cause.has_damage() { causes.push(cause) }
     }
@@ -114,6 +114,7 @@ fn ln_chain_count(model: Model, cause: Cause) -> F64 {
   last_rate = match cause.last {
     :failure => model.failure_rate
     :damage => piece_damage_rate
+    :shelf_failure => model.shelf_rate
   }
 
   last_fault = (last_rate * F64(period_count(model)) * period).ln()

@@ -23,6 +23,12 @@ pub fn Group.is_damaged(self, stripe: Stripe, drive: Drive) -> Bool {
 
 pub fn Group.missing_count(self) -> Int { @missing.count_with(Pieces.empty()) }
 
+// Returns how many of the stripe's damaged pieces are on drives that still work.
+pub fn Group.hidden_count(self, stripe: Stripe) -> Int {
+  damage = @damaged.get(stripe) else return 0
+  @missing.count_with(damage) - @missing_count()
+}
+
 // The rule, one piece at a time.
 pub spec fn Group.is_lost(self, stripe: Stripe) -> Bool {
   range_list(0, max_width).count(drive => @is_missing(drive) or @is_damaged(stripe, drive))
@@ -58,6 +64,33 @@ pub fn Group.fail_drive(edit self, drive: Drive) -> Stripe? {
   }
 
   none
+}
+
+// Several drives fail at once, so stripes can be lost by different margins. If the missing drives
+// alone lose nothing, this returns the lost stripe with the most bad pieces, and of those the one
+// that was damaged first.
+pub fn Group.fail_drives(edit self, start: Int, end: Int) -> Stripe? {
+  require 0 <= start <= end <= max_width
+  claim match result {
+    some(stripe) => @is_lost(stripe)
+    none => @has_no_loss()
+  }
+
+  claim every drive: Drive {
+    @is_missing(drive) == (start <= drive < end or (old self).is_missing(drive))
+  }
+
+  claim identical(self, Group { ..old self, missing: @missing })
+
+  for drive in start..end { @missing.add(drive) }
+  if @missing_count() > @parity { return 0 }
+  var worst: Stripe? = none, most_bad = Int(@parity)
+  for stripe, damage in @damaged {
+    bad = @missing.count_with(damage)
+    if bad > most_bad { (worst, most_bad) = (stripe, bad) }
+  }
+
+  worst
 }
 
 // Returns whether the stripe is now lost.

@@ -1,23 +1,35 @@
 // A group of drives as time passes. Faults are given to it in order, and it runs the rebuilds and
 // scrubs that fall between them.
 import ./group { Group, Stripe }
-import ./model { Model }
+import ./model { Model, Shelf }
 import ./pieces { Drive }
 
-pub type FaultKind = failure | damage
+pub type FaultKind = failure | damage | shelf_failure
 
-// A failure takes the drive's piece of every stripe, so its `stripe` is ignored.
-pub data Fault { time: F64, kind: FaultKind, drive: Drive, stripe: Stripe = 0 }
+// A failure takes the drive's piece of every stripe, so its `stripe` is ignored. A shelf failure
+// has only a `shelf`.
+pub data Fault {
+  time: F64,
+  kind: FaultKind,
+  drive: Drive = 0,
+  stripe: Stripe = 0,
+  shelf: Shelf = 0,
+}
 
-// How a stripe was lost. It had used up its parity on some missing and some damaged pieces, and
-// then came one more fault.
-pub data Cause { missing: Int, damaged: Int, last: FaultKind }
+// How a stripe was lost. It had some missing and some damaged pieces, and then came one more fault.
+pub data Cause {
+  missing: Int,
+  damaged: Int,
+  last: FaultKind,
+  is_after_shelf: Bool = false,  // whether a shelf took any of the missing drives down
+}
 
 pub fn Cause.has_damage(self) -> Bool { @damaged > 0 or @last == :damage }
 
 pub data Loss { stripe: Stripe, cause: Cause }
 
-data Rebuild { drive: Drive, ends: F64 }
+// `shelf` is the one that took the drive down, unless it failed by itself.
+data Rebuild { drive: Drive, ends: F64, shelf: Shelf? = none }
 
 pub type History {
   model: Model,
@@ -86,7 +98,7 @@ pub fn History.restart(edit self) {
 }
 
 pub type Outcome =
-  | no_change  // The piece was already missing, or was damaged for a second time.
+  | no_change  // Every piece that it hit was already missing, or was damaged for a second time.
   | survived
   | lost(Loss)
 
@@ -102,7 +114,8 @@ pub fn History.apply(edit self, fault: Fault) -> Outcome {
   claim every drive: Drive {
     @group.is_missing(drive)
       == ((old self).is_down_at(fault.time, drive)
-        or (fault.kind == :failure and fault.drive == drive))
+        or (fault.kind == :failure and fault.drive == drive)
+        or (fault.kind == :shelf_failure and @model.is_on_shelf(drive, fault.shelf)))
   }
 
   claim every stripe: Stripe, drive: Drive {
@@ -126,25 +139,43 @@ pub fn History.apply(edit self, fault: Fault) -> Outcome {
   }
 
   @repair_until(fault.time)
-  if @group.is_missing(fault.drive) { return :no_change }
-
   match fault.kind {
     :failure => {
+      if @group.is_missing(fault.drive) { return :no_change }
       @rebuilds.push_back(Rebuild { drive: fault.drive, ends: fault.time + @model.rebuild_time })
       stripe = @group.fail_drive(fault.drive) else return :survived
       @loss(stripe, @rebuilds.size - 1, :failure)
     }
     :damage => {
+      if @group.is_missing(fault.drive) { return :no_change }
       if @group.is_damaged(fault.stripe, fault.drive) { return :no_change }
       if not @group.damage_piece(fault.stripe, fault.drive) { return :survived }
       @loss(fault.stripe, @rebuilds.size, :damage)
     }
+    :shelf_failure => @fail_shelf(fault.shelf)
   }
 }
 
-// Each fault spoils at most one piece of a stripe, so before this one exactly `parity` were bad.
+fn History.fail_shelf(edit self, shelf: Shelf) -> Outcome {
+  (missing, is_after_shelf) = (@rebuilds.size, @has_shelf_down())
+  (start, end) = (@model.shelf_start(shelf), @model.shelf_start(shelf + 1))
+  for drive in start..end {
+    if @group.is_missing(drive) { continue }
+    @rebuilds.push_back(Rebuild { drive, ends: @now + @model.rebuild_time, shelf })
+  }
+
+  if @rebuilds.size == missing { return :no_change }
+  stripe = @group.fail_drives(start, end) else return :survived
+  damaged = if @rebuilds.size > @model.parity { 0 } else { @group.hidden_count(stripe) }
+  :lost(Loss { stripe, cause: Cause { missing, damaged, last: :shelf_failure, is_after_shelf } })
+}
+
+fn History.has_shelf_down(self) -> Bool { @rebuilds.any(rebuild => rebuild.shelf is not none) }
+
+// The last fault spoiled only one piece of the stripe, so before it exactly `parity` were bad.
 fn History.loss(self, stripe: Stripe, missing: Int, last: FaultKind) -> Outcome {
-  :lost(Loss { stripe, cause: Cause { missing, damaged: @model.parity - missing, last } })
+  damaged = @model.parity - missing
+  :lost(Loss { stripe, cause: Cause { missing, damaged, last, is_after_shelf: @has_shelf_down() } })
 }
 
 fn History.repair_until(edit self, time: F64) {

@@ -89,7 +89,8 @@ fn Report.cause_table(self) -> Text {
 fn describe_cause(cause: Cause) -> Text {
   var before = List<Text>()
   if cause.missing > 0 {
-    before.push("{cause.missing.with_noun("drive", "drives")} down")
+    down = if cause.is_after_shelf { "down after a shelf failure" } else { "down" }
+    before.push("{cause.missing.with_noun("drive", "drives")} {down}")
   }
 
   if cause.damaged > 0 {
@@ -99,6 +100,7 @@ fn describe_cause(cause: Cause) -> Text {
   last = match cause.last {
     :failure => "a drive fails"
     :damage => "a piece is damaged"
+    :shelf_failure => "a shelf fails"
   }
 
   if before.is_empty() { last } else { "{before.join(" and ")}, then {last}" }

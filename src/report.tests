@@ -1,5 +1,6 @@
 import ./estimate { CauseCount, Estimate }
 import ./helpers { odds_of }
+import ./history { FaultKind }
 import ./plan { DriveType, Fleet, Money }
 import ./reference
 
@@ -67,4 +68,16 @@ test shares {
   [40, 30, 20, 10] => "40.0% 30.0% 20.0%"
   [981, 10, 9]     => "98.1% 1.0%"
   [1]              => "100.0%"
+}
+
+fn worded(missing: Int, damaged: Int, last: FaultKind, is_after_shelf: Bool) -> Text {
+  describe_cause(Cause { missing, damaged, last, is_after_shelf })
+}
+
+test worded {
+  0, 0, :shelf_failure, false => "a shelf fails"
+  1, 0, :shelf_failure, false => "1 drive down, then a shelf fails"
+  0, 2, :shelf_failure, false => "hidden damage in 2 pieces, then a shelf fails"
+  3, 0, :damage, true         => "3 drives down after a shelf failure, then a piece is damaged"
+  1, 1, :failure, true        => "1 drive down after a shelf failure and hidden damage in 1 piece, then a drive fails"
 }

@@ -35,7 +35,7 @@ fn expect_plain_odds_for_each_cause(model: Model, causes: [Cause], weight: F64) 
 
   expect measured(causes.size, weight).agrees_with(measured(plain.size, 1.0))
   for missing in 0..=model.parity {
-    for last in FaultKind.all {
+    for last in [FaultKind.failure, :damage] {
       ours = causes.count(c => c == Cause { missing, damaged: model.parity - missing, last })
       theirs = plain.count(c => c == PlainCause { missing, ends_in_failure: last == :failure })
       expect theirs > 20
@@ -153,6 +153,7 @@ test "natural faults fall evenly on every drive and all over the stripes" {
         damage[fault.drive] += 1
         by_stripe[fault.stripe / (model.stripes / 64)] += 1
       }
+      :shelf_failure => panic("this model's shelves don't fail")
     }
   }
 
