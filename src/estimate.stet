@@ -65,9 +65,10 @@ fn count_losses(model: Model, forcing: Forcing?, sampling: Sampling) -> List<Cau
     },
   )
 
-  by_cause
-    .map((cause, losses) => CauseCount { cause, losses })
-    .sorted_by(count => (-count.losses, count.cause.damaged, Int(count.cause.last)))
+  by_cause.map((cause, losses) => CauseCount { cause, losses }).sorted_by(count => {
+    Cause { missing, damaged, last, is_after_shelf } = count.cause
+    (-count.losses, damaged, Int(last), missing, is_after_shelf)
+  })
 }
 
 fn run_batch(

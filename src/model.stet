@@ -28,8 +28,10 @@ pub data Model {
     shelves <= width,
     shelf_rate >= 0.0
 
-// Returns how many faults of either kind the whole group has in a year, on average.
-pub fn Model.fault_rate(self) -> F64 { F64(@width) * (@failure_rate + @damage_rate) }
+// Returns how many faults of any kind the whole group has in a year, on average.
+pub fn Model.fault_rate(self) -> F64 {
+  F64(@width) * (@failure_rate + @damage_rate) + F64(@shelves) * @shelf_rate
+}
 
 // The drives are shared out as evenly as possible, so this many shelves get one more than the rest.
 // They come first.

@@ -77,6 +77,12 @@ inline fn wait_for_fault(model: Model, edit rng: Rng) -> F64 {
 }
 
 inline fn natural_fault(model: Model, time: F64, edit rng: Rng) -> Fault {
+  // Shelves that never fail use no random numbers, so they leave a seed's losses as they are.
+  if model.shelf_rate > 0.0
+      and rng.float() * model.fault_rate() < F64(model.shelves) * model.shelf_rate {
+    return Fault { time, kind: :shelf_failure, shelf: rng.below(model.shelves) }
+  }
+
   drive = rng.below(model.width)
   if rng.float() * (model.failure_rate + model.damage_rate) < model.failure_rate {
     Fault { time, kind: :failure, drive }

@@ -1,6 +1,6 @@
 import random
 import ./history { FaultKind }
-import ./reference { PlainCause, busy_model }
+import ./reference { PlainCause, busy_model, busy_shelves }
 
 const trials = 200_000
 
@@ -27,17 +27,30 @@ fn Measured.agrees_with(self, other: Measured) -> Bool {
   (@odds - other.odds).abs() <= 4.0 * (@variance + other.variance).sqrt()
 }
 
-fn expect_plain_odds_for_each_cause(model: Model, causes: [Cause], weight: F64) {
+fn plain_causes(model: Model) -> List<PlainCause> {
   var rng = random.new(2), plain = List<PlainCause>()
   for _ in 0..trials {
     if reference.plain_trial(model, edit rng) is some(cause) { plain.push(cause) }
   }
 
+  plain
+}
+
+fn is_same(plain: PlainCause, cause: Cause) -> Bool {
+  plain.missing == cause.missing
+    and plain.damaged == cause.damaged
+    and plain.last.name == cause.last.name
+    and plain.is_after_shelf == cause.is_after_shelf
+}
+
+fn expect_plain_odds_for_each_cause(model: Model, causes: [Cause], weight: F64) {
+  plain = plain_causes(model)
   expect measured(causes.size, weight).agrees_with(measured(plain.size, 1.0))
   for missing in 0..=model.parity {
     for last in [FaultKind.failure, :damage] {
-      ours = causes.count(c => c == Cause { missing, damaged: model.parity - missing, last })
-      theirs = plain.count(c => c == PlainCause { missing, ends_in_failure: last == :failure })
+      cause = Cause { missing, damaged: model.parity - missing, last }
+      ours = causes.count(c => c == cause)
+      theirs = plain.count(c => is_same(c, cause))
       expect theirs > 20
       expect measured(ours, weight).agrees_with(measured(theirs, 1.0))
     }
@@ -54,7 +67,12 @@ test "natural trials agree with the plain version, cause by cause" {
 }
 
 test "natural trials find the exact odds when nothing is repaired" {
-  model = Model { ..busy_model(), rebuild_time: 2.0, scrub_interval: F64.infinity() }
+  model = Model {
+    ..each(busy_model(), busy_shelves()),
+    rebuild_time: 2.0,
+    scrub_interval: F64.infinity(),
+  }
+
   expect measured(natural_causes(model).size, 1.0)
     .agrees_with(Measured { odds: reference.odds_without_repairs(model) })
 }
@@ -217,4 +235,39 @@ test "forced and natural trials agree over a thousand scrubs" {
   set_time_limit(120s)
   model = Model { ..busy_model(), width: 3, parity: 1, years: 4.0, scrub_interval: 0.004 }
   expect forced_odds(model).agrees_with(measured(natural_causes(model).size, 1.0))
+}
+
+// Shelves give too many causes for all of them to be common. Counts of 20 or fewer are too small to
+// have a standard error, so those causes are compared together.
+fn expect_plain_odds_with_shelves(model: Model, causes: [Cause], weight: F64) {
+  plain = plain_causes(model)
+  expect measured(causes.size, weight).agrees_with(measured(plain.size, 1.0))
+  var our_rest = causes.size, their_rest = plain.size
+  for cause in Set.of(causes) {
+    ours = causes.count(c => c == cause)
+    theirs = plain.count(c => is_same(c, cause))
+    if ours <= 20 { continue }
+    expect measured(ours, weight).agrees_with(measured(theirs, 1.0))
+    (our_rest, their_rest) = (our_rest - ours, their_rest - theirs)
+  }
+
+  expect their_rest < plain.size / 20
+  expect measured(our_rest, weight).agrees_with(measured(their_rest, 1.0))
+}
+
+test "natural trials with shelves agree with the plain version, cause by cause" {
+  model = busy_shelves()
+  expect_plain_odds_with_shelves(model, natural_causes(model), 1.0)
+}
+
+test "natural shelf failures fall evenly on every shelf, whatever its size" {
+  model = Model { ..busy_shelves(), width: 256, shelves: each(3, 100, 256), shelf_rate: 50.0 }
+  var rng = random.new(1), counts = List.filled(model.shelves, 0)
+  for _ in 0..trials {
+    fault = natural_fault(model, 0.0, edit rng)
+    if fault.kind == :shelf_failure { counts[fault.shelf] += 1 }
+  }
+
+  mean = F64(trials) * 50.0 / (256.0 * 0.8 + F64(model.shelves) * 50.0)
+  expect counts.all(count => (F64(count) - mean).abs() < 5.0 * mean.sqrt())
 }
