@@ -1,9 +1,11 @@
 // Importance sampling: every trial is forced to have enough faults for a loss.
 //
-// Call parity + 1 faults a *chain* if they're on different drives, their damage is all in one
-// stripe, and they're close enough together to overlap: each failure within a rebuild's time of the
-// last fault, and all damage since the last scrub. A group's first loss can always be blamed on
-// exactly one chain. So, since faults are independent,
+// Call some faults a *chain* if they're on different drives, their damage is all in one stripe, and
+// they're close enough together to overlap: each failure within a rebuild's time of the last fault,
+// and all damage since the last scrub. They also have to hit just enough drives, where a shelf
+// failure hits all of its own. That's parity + 1, except that a chain of nothing but shelves may
+// pass that with its last one. A group's first loss can always be blamed on exactly one chain, and
+// the blame module says which. So, since faults are independent,
 //
 //     odds of a loss = expected number of chains * chance that a given chain is the one to blame
 //
@@ -12,24 +14,70 @@
 // heavy trial can be lurking unseen, so a plain count of losses gives a sound confidence interval.
 import random { Rng }
 import ./history { Cause, Fault, FaultKind }
-import ./model { Model }
+import ./model { Model, Shelf }
+import ./pieces { Pieces }
 
-// Drives are interchangeable, and so are stripes, so a chain always uses this stripe and the first
-// drives.
+// Stripes are interchangeable, so a chain always uses this one. So are shelves of the same size, so
+// it takes fuller shelves from the group's start and the others from its end.
 pub const forced_stripe = 0
+
+// Shelves come in at most two sizes.
+table Link     | kind: FaultKind {
+  failure      | :failure
+  damage       | :damage
+  fuller_shelf | :shelf_failure
+  other_shelf  | :shelf_failure
+}
+
+// What a chain is made of: how many faults of each sort come before its last, and what that is.
+pub type Pattern {
+  failures: Int,
+  damaged: Int,
+  fuller_shelves: Int,
+  other_shelves: Int,
+  last: Link,
+}
+
+// This includes the last fault.
+fn Pattern.count(self, link: Link) -> Int {
+  earlier = match link {
+    :failure => @failures
+    :damage => @damaged
+    :fuller_shelf => @fuller_shelves
+    :other_shelf => @other_shelves
+  }
+
+  if link == @last { earlier + 1 } else { earlier }
+}
+
+pub fn Pattern.has_damage(self) -> Bool { @count(:damage) > 0 }
+pub fn Pattern.has_shelves(self) -> Bool { @count(:fuller_shelf) + @count(:other_shelf) > 0 }
+
+// The cause that a chain with no shelves in it would be.
+pub fn Pattern.cause(self) -> Cause {
+  Cause { missing: @failures, damaged: @damaged, last: @last.kind }
+}
+
+// Returns the start and the end of the drives that aren't on the chain's shelves.
+fn Pattern.other_drives(self, model: Model) -> (Int, Int) {
+  (
+    model.shelf_start(@count(:fuller_shelf)),
+    model.shelf_start(model.shelves - @count(:other_shelf)),
+  )
+}
 
 pub type Forcing {
   model: Model,
-  causes: List<Cause>,
-  running_shares: List<F64>,    // Each cause's share of the chains, added to those before it.
+  patterns: List<Pattern>,
+  running_shares: List<F64>,    // Each pattern's share of the chains, added to those before it.
   pub readonly ln_weight: F64,  // It's kept as a logarithm, since it can be too small for a float.
 }
 
 pub fn Forcing.new(model: Model) -> Forcing {
-  causes = possible_causes(model)
-  ln_counts = causes.map(cause => ln_chain_count(model, cause))
+  patterns = possible_patterns(model)
+  ln_counts = patterns.map(pattern => ln_chain_count(model, pattern))
   ln_largest =
-    ln_counts.max_by(ln_count => ln_count) else panic("failures alone are always a cause")
+    ln_counts.max_by(ln_count => ln_count) else panic("failures alone are always a pattern")
   var total = 0.0, running_totals = List<F64>()
   for ln_count in ln_counts {
     total += (ln_count - ln_largest).exp()
@@ -38,87 +86,163 @@ pub fn Forcing.new(model: Model) -> Forcing {
 
   Forcing {
     model,
-    causes,
+    patterns,
     running_shares: running_totals.map(running => running / total),
     ln_weight: ln_largest + total.ln(),
   }
 }
 
-// Fills `chain` with faults in order of time, and returns the cause that they'd be. Returns none if
-// the chain sticks out of the group's life, which still counts as a trial.
-pub fn Forcing.draw(self, edit chain: List<Fault>, edit rng: Rng) -> Cause? {
+// Fills `chain` with faults in order of time, and returns their pattern. Returns none if the chain
+// sticks out of the group's life, which still counts as a trial.
+pub fn Forcing.draw(self, edit chain: List<Fault>, edit rng: Rng) -> Pattern? {
   pick = rng.float()
-  cause = @causes[@running_shares.partition_point(share => share <= pick)]
+  pattern = @patterns[@running_shares.partition_point(share => share <= pick)]
   period = scrub_period(@model)
   last_scrub = F64(rng.below(period_count(@model))) * period
 
   // The last fault comes after all of the damage, so it's the latest of that many draws and one.
   var latest = 0.0
-  for _ in 0..=cause.damaged { latest = max(latest, rng.float()) }
+  for _ in 0..=pattern.damaged { latest = max(latest, rng.float()) }
   since_scrub = latest * period
   end = last_scrub + since_scrub
   if end >= @model.years { return none }
 
   chain.clear()
-  for _ in 0..cause.missing {
+  for _ in 0..pattern.failures {
     time = end - rng.float() * rebuild_window(@model)
     if time < 0.0 { return none }
     add_fault(edit chain, time, :failure)
   }
 
-  for _ in 0..cause.damaged {
+  for _ in 0..pattern.damaged {
     add_fault(edit chain, last_scrub + rng.float() * since_scrub, :damage)
   }
 
-  add_fault(edit chain, end, cause.last)
-  cause
+  for at in 0..pattern.fuller_shelves + pattern.other_shelves {
+    time = end - rng.float() * rebuild_window(@model)
+    if time < 0.0 { return none }
+    shelf = if at < pattern.fuller_shelves {
+      at
+    } else {
+      @model.shelves - 1 - (at - pattern.fuller_shelves)
+    }
+
+    add_fault(edit chain, time, :shelf_failure, shelf)
+  }
+
+  last_shelf = match pattern.last {
+    :failure | :damage => 0
+    :fuller_shelf => pattern.fuller_shelves
+    :other_shelf => @model.shelves - 1 - pattern.other_shelves
+  }
+
+  add_fault(edit chain, end, pattern.last.kind, last_shelf)
+
+  // Unless shelves fail, drives are interchangeable too, and the first ones will do.
+  if @model.shelf_rate > 0.0 { scatter(edit chain, pattern.other_drives(@model), edit rng) }
+  pattern
+}
+
+// Moves each fault that isn't a shelf's to its own drive in this range, at random.
+fn scatter(edit chain: List<Fault>, drives: (Int, Int), edit rng: Rng) {
+  (start, end) = drives
+  var used = Pieces.empty()
+  for edit fault in chain {
+    if fault.kind == :shelf_failure { continue }
+    fault.drive = start + rng.below(end - start)
+    while used.has(fault.drive) { fault.drive = start + rng.below(end - start) }
+    used.add(fault.drive)
+  }
 }
 
 // Gives the fault the next drive, and keeps the chain in order. Of equal times, it goes last.
-fn add_fault(edit chain: List<Fault>, time: F64, kind: FaultKind) {
+fn add_fault(edit chain: List<Fault>, time: F64, kind: FaultKind, shelf: Shelf = 0) {
   var at = chain.size
-  chain.push(Fault { time, kind, drive: chain.size, stripe: forced_stripe })
+  chain.push(Fault { time, kind, drive: chain.size, stripe: forced_stripe, shelf })
   while at > 0 and chain[at - 1].time > time {
     chain.swap(at - 1, at)
     at -= 1
   }
 }
 
-fn possible_causes(model: Model) -> List<Cause> {
-  var causes = List<Cause>()
-  for damaged in 0..=model.parity {
-    for last in [FaultKind.failure, :damage] {
-      cause = Cause { missing: model.parity - damaged, damaged, last }
-      if model.damage_rate > 0.0 or not cause.has_damage() { causes.push(cause) }
+fn possible_patterns(model: Model) -> List<Pattern> {
+  var patterns = List<Pattern>()
+  for fuller_shelves in 0..=shelves_that_fail(model, :fuller_shelf) {
+    for other_shelves in 0..=shelves_that_fail(model, :other_shelf) {
+      // This much parity is left after the earlier shelves.
+      spare = model.parity
+        - fuller_shelves * drives_hit(model, :fuller_shelf)
+        - other_shelves * drives_hit(model, :other_shelf)
+      for damaged in 0..=spare {
+        for last in Link.all {
+          failures = max(spare + 1 - drives_hit(model, last), 0) - damaged
+          pattern = Pattern { failures, damaged, fuller_shelves, other_shelves, last }
+          if pattern.is_possible(model) { patterns.push(pattern) }
+        }
+      }
     }
   }
 
-  causes
+  patterns
 }
 
-// The logarithm of the expected number of chains that `draw` could give for this cause, on any
-// drives and in any stripe. It includes those that stick out of the group's life.
-fn ln_chain_count(model: Model, cause: Cause) -> F64 {
+fn Pattern.is_possible(self, model: Model) -> Bool {
+  @failures >= 0
+    and (model.damage_rate > 0.0 or not @has_damage())
+    and @count(:fuller_shelf) <= shelves_that_fail(model, :fuller_shelf)
+    and @count(:other_shelf) <= shelves_that_fail(model, :other_shelf)
+}
+
+fn drives_hit(model: Model, link: Link) -> Int {
+  match link {
+    :failure | :damage => 1
+    :fuller_shelf => model.shelf_size(0)
+    :other_shelf => model.shelf_size(model.shelves - 1)
+  }
+}
+
+fn shelves_that_fail(model: Model, link: Link) -> Int {
+  if model.shelf_rate == 0.0 { return 0 }
+  match link {
+    :failure | :damage => 0
+    :fuller_shelf => model.fuller_shelves()
+    :other_shelf => model.shelves - model.fuller_shelves()
+  }
+}
+
+// The logarithm of the expected number of chains that `draw` could give for this pattern, on any
+// shelves and drives and in any stripe. It includes those that stick out of the group's life.
+fn ln_chain_count(model: Model, pattern: Pattern) -> F64 {
   period = scrub_period(model)
   piece_damage_rate = model.damage_rate / F64(model.stripes)
-  drive_choices = ln_factorial(model.width)
-    - ln_factorial(model.width - model.parity - 1)
-    - ln_factorial(cause.missing)
-    - ln_factorial(cause.damaged)
-  stripe_choices = if cause.has_damage() { F64(model.stripes).ln() } else { 0.0 }
-  failures = ln_power(model.failure_rate * rebuild_window(model), cause.missing)
+  (start, end) = pattern.other_drives(model)
+  drive_choices = ln_orderings(end - start, pattern.count(:failure) + pattern.count(:damage))
+    - ln_factorial(pattern.failures)
+    - ln_factorial(pattern.damaged)
+  shelf_choices = ln_orderings(
+    shelves_that_fail(model, :fuller_shelf),
+    pattern.count(:fuller_shelf),
+  )
+    + ln_orderings(shelves_that_fail(model, :other_shelf), pattern.count(:other_shelf))
+    - ln_factorial(pattern.fuller_shelves)
+    - ln_factorial(pattern.other_shelves)
+  stripe_choices = if pattern.has_damage() { F64(model.stripes).ln() } else { 0.0 }
+  failures = ln_power(model.failure_rate * rebuild_window(model), pattern.failures) + ln_power(
+    model.shelf_rate * rebuild_window(model),
+    pattern.fuller_shelves + pattern.other_shelves,
+  )
 
   // A fraction x into a period, each piece has had x of a period to be damaged in, and the mean of
   // x^n is 1 / (n + 1).
-  damage = ln_power(piece_damage_rate * period, cause.damaged) - F64(cause.damaged + 1).ln()
-  last_rate = match cause.last {
+  damage = ln_power(piece_damage_rate * period, pattern.damaged) - F64(pattern.damaged + 1).ln()
+  last_rate = match pattern.last.kind {
     :failure => model.failure_rate
     :damage => piece_damage_rate
     :shelf_failure => model.shelf_rate
   }
 
   last_fault = (last_rate * F64(period_count(model)) * period).ln()
-  drive_choices + stripe_choices + failures + damage + last_fault
+  drive_choices + shelf_choices + stripe_choices + failures + damage + last_fault
 }
 
 // No fault is older than the group, however slow its rebuilds or rare its scrubs.
@@ -130,6 +254,9 @@ fn period_count(model: Model) -> Int {
 }
 
 fn ln_factorial(n: Int) -> F64 { F64(n + 1).ln_gamma() }
+
+// The ways to pick `count` things out of `total`, in order.
+fn ln_orderings(total: Int, count: Int) -> F64 { ln_factorial(total) - ln_factorial(total - count) }
 
 fn ln_power(base: F64, exponent: Int) -> F64 {
   if exponent == 0 { 0.0 } else { F64(exponent) * base.ln() }

@@ -29,13 +29,13 @@ pub fn Cause.has_damage(self) -> Bool { @damaged > 0 or @last == :damage }
 pub data Loss { stripe: Stripe, cause: Cause }
 
 // `shelf` is the one that took the drive down, unless it failed by itself.
-data Rebuild { drive: Drive, ends: F64, shelf: Shelf? = none }
+pub data Rebuild { drive: Drive, ends: F64, shelf: Shelf? = none }
 
 pub type History {
-  model: Model,
-  group: Group,
+  pub readonly model: Model,
+  pub readonly group: Group,
   // They all take equally long, so the first to start is the first to end.
-  rebuilds: Deque<Rebuild>,
+  pub readonly rebuilds: Deque<Rebuild>,
   now: F64,  // when the latest fault came
   next_scrub: F64,
   pub readonly last_repair: F64,  // All damage from before this time has been repaired.

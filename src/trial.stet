@@ -1,6 +1,7 @@
 // One simulated life of a group.
 import random { Rng }
-import ./forcing { Forcing, forced_stripe }
+import ./blame
+import ./forcing { Forcing, Pattern, forced_stripe }
 import ./history { Cause, Fault, History, Loss }
 import ./model { Model }
 
@@ -14,9 +15,9 @@ pub fn natural_trial(model: Model, edit history: History, edit rng: Rng) -> Caus
   loss.cause
 }
 
-// Plays a forced chain of faults among the natural ones, and returns its cause if the group's first
-// loss is blamed on exactly that chain. A loss with any other fault in it belongs to another chain,
-// which has its own share of the weight. `chain` is scratch space.
+// Plays a forced chain of faults among the natural ones, and returns the cause of the group's first
+// loss if that's blamed on exactly this chain. Any other loss belongs to another chain, which has
+// its own share of the weight. `chain` is scratch space.
 pub fn forced_trial(
   model: Model,
   forcing: Forcing,
@@ -26,7 +27,7 @@ pub fn forced_trial(
 ) -> Cause? {
   claim if result is not none { not history.has_no_loss() }
 
-  cause = try forcing.draw(edit chain, edit rng)
+  pattern = try forcing.draw(edit chain, edit rng)
   history.restart()
   var next_time = wait_for_fault(model, edit rng), first_damage = F64.infinity()
   for at, fault in chain {
@@ -39,16 +40,39 @@ pub fn forced_trial(
       :no_change => return none
       :survived => {}
       :lost(loss) => {
-        // No forced failure has had time to be rebuilt. So if no forced damage was repaired either,
-        // the chain accounts for all of the forced stripe's bad pieces.
-        is_whole = at == chain.size - 1 and history.last_repair <= first_damage
-        is_blamed = loss.stripe == forced_stripe or not cause.has_damage()
-        return if is_whole and is_blamed and loss.cause == cause { cause } else { none }
+        if at < chain.size - 1 { return none }
+        return cause_if_blamed(loss, chain, pattern, first_damage, history)
       }
     }
   }
 
-  none
+  // A shelf doesn't take a drive that's already down, and that drive may be back by now. So the
+  // chain can fall short, and still be blamed for a loss that comes while its shelves are down.
+  if not pattern.has_shelves() { return none }
+  end = min(chain[chain.size - 1].time + model.rebuild_time, model.years)
+  loss = try play_until(end, model, edit next_time, edit history, edit rng)
+  cause_if_blamed(loss, chain, pattern, first_damage, history)
+}
+
+inline fn cause_if_blamed(
+  loss: Loss,
+  chain: [Fault],
+  pattern: Pattern,
+  first_damage: F64,
+  history: History,
+) -> Cause? {
+  if history.last_repair > first_damage { return none }
+  if pattern.has_damage() and loss.stripe != forced_stripe { return none }
+
+  // A chain without shelves has just ended, so none of its failures has had time to be rebuilt. It
+  // accounts for all of the stripe's bad pieces, unless another failure shows in the cause.
+  is_blamed = if pattern.has_shelves() {
+    blame.is_to_blame(chain, loss.stripe, history)
+  } else {
+    loss.cause == pattern.cause()
+  }
+
+  if is_blamed { loss.cause } else { none }
 }
 
 // Plays the natural faults that come before `end`, and stops at a loss.

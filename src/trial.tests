@@ -271,3 +271,69 @@ test "natural shelf failures fall evenly on every shelf, whatever its size" {
   mean = F64(trials) * 50.0 / (256.0 * 0.8 + F64(model.shelves) * 50.0)
   expect counts.all(count => (F64(count) - mean).abs() < 5.0 * mean.sqrt())
 }
+
+test "forced trials with shelves agree with the plain version, cause by cause" {
+  set_time_limit(120s)
+  model = each(
+    busy_shelves(),
+    Model { ..busy_shelves(), parity: 1, shelves: 4, failure_rate: 0.1, damage_rate: 0.2 },
+    Model { ..busy_shelves(), parity: 4, shelves: 2, stripes: 1, scrub_interval: F64.infinity() },
+    Model { ..busy_shelves(), width: 4, parity: 2, shelves: 4 },
+    Model { ..busy_shelves(), width: 4, parity: 2, shelves: 1, shelf_rate: 1.0 },
+    Model { ..busy_shelves(), width: 5, parity: 4, shelves: 2, shelf_rate: 2.0, failure_rate: 1.5 },
+    Model { ..busy_shelves(), width: 3, parity: 0, shelves: 2 },
+  )
+
+  expect_plain_odds_with_shelves(model, forced_causes(model), weight_of(model))
+}
+
+test "forced trials with shelves find the exact odds of very rare losses when nothing is repaired" {
+  set_time_limit(120s)
+  (shelves, parity, shelf_rate) =
+    each((11, 5, 1e-6), (6, 4, 1e-12), (4, 5, 1e-18), (3, 7, 1e-24), (2, 2, 1e-18))
+  model = Model {
+    width: 11,
+    parity,
+    stripes: each(1, 1000),
+    failure_rate: 1e-6,
+    damage_rate: each(0.0, 3e-6),
+    rebuild_time: 7.0,
+    scrub_interval: F64.infinity(),
+    years: 5.0,
+    shelves,
+    shelf_rate,
+  }
+
+  found = forced_odds(model)
+  exact = reference.odds_without_repairs(model)
+  expect found.agrees_with(Measured { odds: exact })
+  expect found.variance.sqrt() < 0.02 * exact
+}
+
+test "wide groups with shelves get the exact odds when nothing is repaired" {
+  set_time_limit(120s)
+  (width, shelves, parity) = each((70, 24, 7), (256, 3, 86), (256, 100, 4))
+  model = Model {
+    width,
+    parity,
+    stripes: 2,
+    failure_rate: 0.04 / F64(width),
+    damage_rate: 0.08 / F64(width),
+    rebuild_time: 13.0,
+    scrub_interval: F64.infinity(),
+    years: 12.0,
+    shelves,
+    shelf_rate: 0.04 / F64(shelves),
+  }
+
+  exact = Measured { odds: reference.odds_without_repairs(model) }
+  expect measured(natural_causes(model).size, 1.0).agrees_with(exact)
+  expect forced_odds(model).agrees_with(exact)
+}
+
+test "shelves that never fail leave every trial as it was" {
+  model = Model { ..busy_shelves(), shelves: 1, shelf_rate: 0.0 }
+  shelved = Model { ..model, shelves: each(3, 7) }
+  expect natural_causes(shelved) == natural_causes(model)
+  expect forced_causes(shelved) == forced_causes(model) and weight_of(shelved) == weight_of(model)
+}
