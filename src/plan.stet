@@ -32,16 +32,23 @@ pub data Site {
 // Failures for every 100 drives in a year, and the price of one drive for a year.
 pub data DriveType { failure_percent: Positive, cost: Amount }
 
+// The most drives on a shelf, failures for every 100 shelves in a year, and the price of one shelf
+// for a year.
+pub data Shelving { per_shelf: Width, failure_percent: Amount, cost: Amount }
+
 pub data Plan {
   width: Width,
   parity: Parity,
   drive: DriveType,
   rebuild_speed: Positive,  // MB/s
   scrub_days: Positive?,
+  shelving: Shelving? = none,
 } where parity < width
 
 // The drives that a plan needs for a site's data. The cost is for one year.
 pub data Fleet { plan: Plan, model: Model, groups: Int, drives: Int, cost: Money }
+
+pub fn Fleet.shelves(self) -> Int { @groups * @model.shelves }
 
 pub table Problem  | message: Str {
   too_many_drives  | "a plan needs too many drives to count"
@@ -71,9 +78,14 @@ pub fn Fleet.new(plan: Plan, site: Site) -> Fleet {
   data_drives = site.data_tb.units.ceil_div(site.drive_tb.units)
   groups = data_drives.ceil_div(plan.width - plan.parity)
   drives = groups.checked_mul(plan.width) else fail Problem.too_many_drives
-  cost = Money.from_float(F64(drives) * cost_per_drive(plan, site), :half_even)
+  shelves_cost = F64(groups * shelves_per_group(plan)) * (plan.shelving?.cost else 0.0)
+  cost = Money.from_float(F64(drives) * cost_per_drive(plan, site) + shelves_cost, :half_even)
     else fail Problem.too_costly
   Fleet { plan, model: model_of(plan, site), groups, drives, cost }
+}
+
+fn shelves_per_group(plan: Plan) -> Width {
+  if plan.shelving is some(shelving) { plan.width.ceil_div(shelving.per_shelf) } else { 1 }
 }
 
 fn cost_per_drive(plan: Plan, site: Site) -> F64 {
@@ -98,6 +110,8 @@ fn model_of(plan: Plan, site: Site) -> Model {
       F64.infinity()
     },
     years: site.years,
+    shelves: shelves_per_group(plan),
+    shelf_rate: (plan.shelving?.failure_percent else 0.0) / 100.0,
   }
 
   if model.years / model.rebuild_time > max_steps { fail Problem.rebuild_too_fast }

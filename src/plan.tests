@@ -61,3 +61,35 @@ test "a drive's last piece counts even if it's short" {
   (piece_kb, stripes) = each((1, 1_000_000), (300_000, 4), (1_000_000, 1), (2_000_000, 1))
   expect Fleet.new(plan, Site { ..site, drive_tb: 0.001, piece_kb }).model.stripes == stripes
 }
+
+fn shelved(per_shelf: Int, failure_percent: F64 = 0.5, cost: F64 = 12.5) -> Fleet {
+  Fleet.new(Plan { ..plan, shelving: Shelving { per_shelf, failure_percent, cost } }, site)
+}
+
+fn spread(per_shelf: Int) -> Text {
+  model = shelved(per_shelf).model
+  List.filled_by(model.shelves, shelf => "{model.shelf_size(shelf)}").join(" ")
+}
+
+test spread {
+  1   => "1 1 1 1 1 1 1 1 1 1"
+  3   => "3 3 2 2"
+  4   => "4 3 3"
+  9   => "5 5"
+  10  => "10"
+  256 => "10"
+}
+
+test "each group has its own shelves, and pays for all of them" {
+  // The drives cost 4,466, and each shelf adds 12.50.
+  fleet = shelved(4)
+  expect fleet.shelves() == 7 * 3 and fleet.cost == 4728.50
+  expect fleet.model.shelf_rate == 0.005
+  expect shelved(4, cost: 1e20) fails :too_costly
+}
+
+// The group has 3 shelves for 5 years.
+test "a shelf failure is one fault toward the limit, however many drives it takes" {
+  expect shelved(4, 6.66e9) succeeds
+  expect shelved(4, 6.67e9) fails :too_many_faults
+}
