@@ -321,3 +321,159 @@ test "the ends of every range give odds or a refusal, and never a panic" {
     expect low is some(lower) and lower.is_at_most(middle) and middle.is_at_most(high)
   }
 }
+
+test "shelves that never fail only add to the cost" with scenarios {
+  expected = """
+    Odds of losing any of 20000 TB within 5 years, against a target of 1.00e-5.
+    A drive holds 16 TB in pieces of 256 KB. Hidden damage spoils 0.1 pieces a year on each.
+    Shelves fail at 0% a year, with all of their drives.
+    Trials per plan: 100,000. Seed: 1. Confidence that all ranges hold: 95%.
+
+    plan  width  parity  per shelf  fail %  MB/s  scrub days  drives  shelves   cost/year  estimate      low     high  target
+       1     20       2          3     1.5   100          30   1,400      490  114,027.20   1.12e-2  1.12e-2  1.13e-2  misses
+       2     20       3          3     1.5   100          30   1,480      518  120,543.04   7.58e-6  7.55e-6  7.60e-6  meets
+       3     20       2          1     1.5   100          30   1,400    1,400  159,527.20   1.12e-2  1.12e-2  1.13e-2  misses
+       4     20       3          1     1.5   100          30   1,480    1,480  168,643.04   7.58e-6  7.55e-6  7.60e-6  meets
+
+    plan  losses  share  leading causes
+       1  87,852  93.6%  1 drive down and hidden damage in 1 piece, then a drive fails
+           5,255   5.6%  2 drives down, then a piece is damaged
+       2  89,994  95.5%  2 drives down and hidden damage in 1 piece, then a drive fails
+           3,712   3.9%  3 drives down, then a piece is damaged
+       3  87,852  93.6%  1 drive down and hidden damage in 1 piece, then a drive fails
+           5,255   5.6%  2 drives down, then a piece is damaged
+       4  89,994  95.5%  2 drives down and hidden damage in 1 piece, then a drive fails
+           3,712   3.9%  3 drives down, then a piece is damaged
+
+    Recommended: plan 2, 17 data + 3 parity on 1.5% drives, at most 3 to a shelf, rebuilt at 100 MB/s and scrubbed every 30 days.
+    It costs 120,543.04 a year, and its odds of a loss are at most 7.60e-6.
+
+    """
+  plans = "--width 20 --parity 2,3 --per-shelf 1,3 --shelf-percent 0 --shelf-cost 50"
+  expect run("{plans} --data-tb 20000 --target 1e-5") == CommandResult { stdout: expected }
+}
+
+test "equally costly spreads keep their order, and a fatal shelf is warned of" with scenarios {
+  expected = """
+    Odds of losing any of 1000 TB within 5 years, against a target of 1.00e-3.
+    A drive holds 16 TB in pieces of 256 KB. Hidden damage spoils 0.1 pieces a year on each.
+    Shelves fail at 0% a year, with all of their drives.
+    Trials per plan: 100,000. Seed: 1. Confidence that all ranges hold: 95%.
+
+    plan  width  parity  per shelf  fail %  MB/s  scrub days  drives  shelves  cost/year  estimate      low     high  target
+       1      6       2        256     1.5   100          30      96       16   6,339.01   4.74e-5  4.73e-5  4.75e-5  meets
+       2      6       2          6     1.5   100          30      96       16   6,339.01   4.74e-5  4.73e-5  4.75e-5  meets
+       3      6       2          2     1.5   100          30      96       48   6,739.01   4.74e-5  4.73e-5  4.75e-5  meets
+
+    plan  losses  share  leading causes
+       1  91,555  93.2%  1 drive down and hidden damage in 1 piece, then a drive fails
+           5,793   5.9%  2 drives down, then a piece is damaged
+       2  91,555  93.2%  1 drive down and hidden damage in 1 piece, then a drive fails
+           5,793   5.9%  2 drives down, then a piece is damaged
+       3  91,555  93.2%  1 drive down and hidden damage in 1 piece, then a drive fails
+           5,793   5.9%  2 drives down, then a piece is damaged
+
+    Recommended: plan 1, 4 data + 2 parity on 1.5% drives, at most 256 to a shelf, rebuilt at 100 MB/s and scrubbed every 30 days.
+    It costs 6,339.01 a year, and its odds of a loss are at most 4.75e-5.
+    Under this plan, one shelf failure alone can lose data.
+
+    """
+  plans = "--width 6 --parity 2 --per-shelf 2,256,6 --shelf-percent 0 --shelf-cost 12.5"
+  expect run("{plans} --target 1e-3") == CommandResult { stdout: expected }
+}
+
+test "one shelf can lose the data by itself" with scenarios {
+  expected = """
+    Odds of losing any of 1000 TB within 5 years, against a target of 1.00e-6.
+    A drive holds 16 TB in pieces of 256 KB. Hidden damage spoils 0 pieces a year on each.
+    Shelves fail at 1000% a year, with all of their drives.
+    Trials per plan: 200. Seed: 1. Confidence that all ranges hold: 95%.
+
+    plan  width  parity  per shelf    fail %  MB/s  scrub days  drives  shelves  cost/year  estimate      low    high  target
+       1     10       2          4  0.000001  0.01          30      80       24   6,155.86    1.00e0  9.99e-1  1.00e0  misses
+
+    plan  losses   share  leading causes
+       1     200  100.0%  a shelf fails
+
+    No plan is recommended, since none has an upper end that meets the target.
+
+    """
+  plans = "--width 10 --parity 2 --per-shelf 4 --shelf-percent 1000 --shelf-cost 50"
+  rates = "--failure-percent 0.000001 --damage-rate 0 --rebuild-speed 0.01"
+  expect run("{plans} {rates} --trials 200 --target 1e-6")
+    == CommandResult { exit_code: 1, stdout: expected }
+}
+
+test "a second shelf can fail during the first one's rebuilds" with scenarios {
+  expected = """
+    Odds of losing any of 1000 TB within 5 years, against a target of 1.00e-6.
+    A drive holds 16 TB in pieces of 256 KB. Hidden damage spoils 0 pieces a year on each.
+    Shelves fail at 1000% a year, with all of their drives.
+    Trials per plan: 200. Seed: 1. Confidence that all ranges hold: 95%.
+
+    plan  width  parity  per shelf    fail %  MB/s  scrub days  drives  shelves  cost/year  estimate      low    high  target
+       1      4       2          2  0.000001  0.01          30     128       64   7,929.37    1.00e0  9.99e-1  1.00e0  misses
+
+    plan  losses   share  leading causes
+       1     200  100.0%  2 drives down after a shelf failure, then a shelf fails
+
+    No plan is recommended, since none has an upper end that meets the target.
+
+    """
+  plans = "--width 4 --parity 2 --per-shelf 2 --shelf-percent 1000 --shelf-cost 0"
+  rates = "--failure-percent 0.000001 --damage-rate 0 --rebuild-speed 0.01"
+  expect run("{plans} {rates} --trials 200 --target 1e-6")
+    == CommandResult { exit_code: 1, stdout: expected }
+}
+
+test "a shelf failure can uncover hidden damage" with scenarios {
+  expected = """
+    Odds of losing any of 1000 TB within 5 years, against a target of 1.00e-6.
+    A drive holds 16 TB in pieces of 1 KB. Hidden damage spoils 500000 pieces a year on each.
+    Shelves fail at 1000% a year, with all of their drives.
+    Trials per plan: 10. Seed: 1. Confidence that all ranges hold: 95%.
+
+    plan  width  parity  per shelf    fail %  MB/s  scrub days  drives  shelves  cost/year  estimate      low    high  target
+       1      4       2          2  0.000001   100       never     128       64  11,136.00    1.00e0  9.99e-1  1.00e0  misses
+
+    plan  losses   share  leading causes
+       1      10  100.0%  hidden damage in 1 piece, then a shelf fails
+
+    No plan is recommended, since none has an upper end that meets the target.
+
+    """
+  plans = "--width 4 --parity 2 --per-shelf 2 --shelf-percent 1000 --shelf-cost 50"
+  rates = "--failure-percent 0.000001 --damage-rate 500000 --piece-kb 1 --scrub-days never"
+  expect run("{plans} {rates} --trials 10 --target 1e-6")
+    == CommandResult { exit_code: 1, stdout: expected }
+}
+
+test "bad shelf options exit with 2, and say what's wrong" with scenarios {
+  (options, named) = each(
+    ("--shelf-percent 0.1 --shelf-cost 50", "--per-shelf"),
+    ("--per-shelf 2,0 --shelf-percent 0.1 --shelf-cost 50", "--per-shelf"),
+    ("--per-shelf 2 --shelf-percent 3e9 --shelf-cost 50", "billion"),
+    ("--per-shelf 2 --shelf-percent -1 --shelf-cost 50", "--shelf-percent"),
+    ("--per-shelf 2 --shelf-percent 1e-31 --shelf-cost 50", "--shelf-percent"),
+    ("--per-shelf 2 --shelf-percent 0.1 --shelf-cost 1e31", "--shelf-cost"),
+  )
+
+  result = run("--width 20 --parity 3 {options} --target 1e-6")
+  expect result.exit_code == 2 and result.stdout == "" and result.stderr.contains(named)
+}
+
+test "the warning goes by the fullest shelf, and not by --per-shelf" with scenarios {
+  (parity, per_shelf, is_warned) =
+    each((3, 4, true), (4, 4, false), (5, 9, false), (4, 9, true), (0, 1, true))
+  shelves = "--per-shelf {per_shelf} --shelf-percent {each(0, 1)} --shelf-cost 0"
+  result = run("--width 10 --parity {parity} {shelves} --trials 100 --target 1")
+  expect result.exit_code == 0
+  expect result.stdout.contains("one shelf failure alone") == is_warned
+}
+
+// The cheaper plan has 9.52e-2 from its shelves alone. The other has 2.55e-6, and no fatal shelf.
+test "the warning is only for the recommended plan" with scenarios {
+  plans = "--width 20 --parity 3,6 --per-shelf 4 --shelf-percent 0.1 --shelf-cost 50 --trials 1000"
+  (target, is_warned) = each((1.0, true), (1e-3, false), (1e-9, false))
+  expect run("{plans} --target {target}").stdout.contains("one shelf failure alone") == is_warned
+}

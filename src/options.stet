@@ -4,7 +4,7 @@ import ./estimate { Sampling, Trials }
 import ./group { Parity }
 import ./model { Width }
 import ./odds { Target }
-import ./plan { Amount, DriveType, Kilobytes, Plan, Positive, Site, Terabytes }
+import ./plan { Amount, DriveType, Kilobytes, Plan, Positive, Shelving, Site, Terabytes }
 
 // It starts at 1, so that 0.95 isn't taken for 95%.
 pub type Confidence = F64
@@ -13,23 +13,26 @@ pub type Confidence = F64
 // Estimates the odds of losing data under each plan, and recommends the cheapest that meets a
 // target. A LIST has commas between its values, and every combination of them is a plan.
 pub data Options {
-  width: Text,                    // pieces in a stripe, counting parity
-  parity: Text,                   // parity pieces in a stripe
-  target: Target,                 // the highest acceptable odds of any loss within --years
+  width: Text,  // pieces in a stripe, counting parity
+  parity: Text,  // parity pieces in a stripe
+  target: Target,  // the highest acceptable odds of any loss within --years
   failure_percent: Text = "1.5",  // failures a year for every 100 drives, for each type of drive
-  drive_cost: Text = "60",        // a drive's price for a year, for each type of drive
-  rebuild_speed: Text = "100",    // MB/s at which a failed drive is rebuilt
-  scrub_days: Text = "30",        // days between rereads of every block, or never
-  damage_rate: Amount = 0.1,      // pieces with new hidden damage, for each drive in a year
-  years: Positive = 5.0,          // how long the data has to last
-  data_tb: Terabytes = 1000,      // the data to store, without parity
-  drive_tb: Terabytes = 16,       // the size of a drive
-  piece_kb: Kilobytes = 256,      // the size of a piece
-  scrub_cost: Amount = 0.01,      // the price of rereading a TB
-  rebuild_cost: Amount = 0.02,    // a year's price of 1 MB/s of rebuild speed, for each drive
-  trials: Trials = 100_000,       // simulated lives for each plan
+  drive_cost: Text = "60",  // a drive's price for a year, for each type of drive
+  rebuild_speed: Text = "100",  // MB/s at which a failed drive is rebuilt
+  scrub_days: Text = "30",  // days between rereads of every block, or never
+  per_shelf: Text? = none,  // the most drives on a shelf; give all three shelf options or none
+  shelf_percent: Amount? = none,  // failures a year for every 100 shelves
+  shelf_cost: Amount? = none,  // a shelf's price for a year
+  damage_rate: Amount = 0.1,  // pieces with new hidden damage, for each drive in a year
+  years: Positive = 5.0,  // how long the data has to last
+  data_tb: Terabytes = 1000,  // the data to store, without parity
+  drive_tb: Terabytes = 16,  // the size of a drive
+  piece_kb: Kilobytes = 256,  // the size of a piece
+  scrub_cost: Amount = 0.01,  // the price of rereading a TB
+  rebuild_cost: Amount = 0.02,  // a year's price of 1 MB/s of rebuild speed, for each drive
+  trials: Trials = 100_000,  // simulated lives for each plan
   confidence: Confidence = 95.0,  // how sure it is that every plan's range holds
-  seed: Int = 1,                  // chooses the random numbers
+  seed: Int = 1,  // chooses the random numbers
 }
 
 pub Options is cli.Cli {
@@ -40,6 +43,7 @@ pub Options is cli.Cli {
   drive_cost as "--drive-cost LIST",
   rebuild_speed as "--rebuild-speed LIST",
   scrub_days as "--scrub-days LIST",
+  per_shelf as "--per-shelf LIST",
   confidence as "--confidence PERCENT"
 }
 
@@ -79,8 +83,7 @@ pub fn Options.sampling(self, plan_count: Size) -> Sampling {
 const positive_numbers = "numbers from 1e-30 to 1e30"
 
 pub fn Options.request(self) -> Request {
-  widths =
-    read_list("--width", @width, "whole numbers from 1 to 256", word => Width.of(try word.to_int()))
+  widths = read_widths("--width", @width)
   parities = read_list(
     "--parity",
     @parity,
@@ -90,6 +93,7 @@ pub fn Options.request(self) -> Request {
   speeds = read_list("--rebuild-speed", @rebuild_speed, positive_numbers, read_positive)
   scrubs = read_list("--scrub-days", @scrub_days, "never, or {positive_numbers}", read_scrub_days)
   drives = @drive_types()
+  shelvings = @shelvings()
 
   var request = Request { plans: [], impossible: [] }
   for width in widths {
@@ -102,7 +106,16 @@ pub fn Options.request(self) -> Request {
       for drive in drives {
         for rebuild_speed in speeds {
           for scrub in scrubs {
-            request.plans.push(Plan { width, parity, drive, rebuild_speed, scrub_days: scrub.days })
+            for shelving in shelvings {
+              request.plans.push(Plan {
+                width,
+                parity,
+                drive,
+                rebuild_speed,
+                scrub_days: scrub.days,
+                shelving,
+              })
+            }
           }
         }
       }
@@ -130,6 +143,27 @@ fn Options.drive_types(self) -> List<DriveType> {
   }
 
   List.filled_by(costs.size, at => DriveType { failure_percent: percents[at], cost: costs[at] })
+}
+
+// Without the shelf options, the only choice is to have no shelving.
+fn Options.shelvings(self) -> List<Shelving?> {
+  if (@per_shelf, @shelf_percent, @shelf_cost) is (some(list), some(failure_percent), some(cost)) {
+    return read_widths("--per-shelf", list)
+      .map(per_shelf => some(Shelving { per_shelf, failure_percent, cost }))
+  }
+
+  var missing = List<Str>()
+  if @per_shelf is none { missing.push("--per-shelf") }
+  if @shelf_percent is none { missing.push("--shelf-percent") }
+  if @shelf_cost is none { missing.push("--shelf-cost") }
+  if missing.size == 3 { return [none] }
+  fail InvalidOption {
+    message: "{missing.join(" and ")} must be given too, since the shelf options go together",
+  }
+}
+
+fn read_widths(name: Str, text: Str) -> List<Width> {
+  read_list(name, text, "whole numbers from 1 to 256", word => Width.of(try word.to_int()))
 }
 
 fn read_list<T: Plain>(name: Str, text: Str, expected: Str, read_value: fn(Str) -> T?) -> List<T> {

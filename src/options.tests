@@ -53,3 +53,31 @@ test "each of the site's options is passed on, above its default or below" {
   expect site.scrub_cost == 4.0 * scale and site.rebuild_cost == 5.0 * scale
   expect site.damage_rate == 6.0 * scale and site.years == 7.0 * scale
 }
+
+test "each spread is a plan, in the order that it's given" {
+  shelves = "--per-shelf 3,256,1 --shelf-percent 0.5 --shelf-cost 7"
+  plans = request_for("--width 6,10 --parity 2 {shelves}").plans
+  expect plans.map(plan => plan.width) == [6, 6, 6, 10, 10, 10]
+  for at, plan in plans {
+    per_shelf = [3, 256, 1][at % 3]
+    expect plan.shelving == Shelving { per_shelf, failure_percent: 0.5, cost: 7.0 }
+  }
+}
+
+fn missing_from(line: Str) -> Text { refusal(line).cut_text(" must be given too").0 }
+
+test missing_from {
+  ""                                 => "accepted"
+  "--per-shelf 2 --shelf-percent 0 --shelf-cost 0" => "accepted"
+  "--per-shelf 2"                    => "--shelf-percent and --shelf-cost"
+  "--shelf-percent 0"                => "--per-shelf and --shelf-cost"
+  "--shelf-cost 0"                   => "--per-shelf and --shelf-percent"
+  "--per-shelf 2 --shelf-percent 0"  => "--shelf-cost"
+  "--per-shelf 2 --shelf-cost 0"     => "--shelf-percent"
+  "--shelf-percent 0 --shelf-cost 0" => "--per-shelf"
+}
+
+test "a bad spread is refused" {
+  expect refusal("--shelf-percent 1 --shelf-cost 1 --per-shelf {each("0", "257", "2,", "2.5")}")
+    == "--per-shelf takes whole numbers from 1 to 256, with commas between them"
+}

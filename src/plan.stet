@@ -50,6 +50,11 @@ pub data Fleet { plan: Plan, model: Model, groups: Int, drives: Int, cost: Money
 
 pub fn Fleet.shelves(self) -> Int { @groups * @model.shelves }
 
+// Whether one shelf failure alone can lose data. The first shelf is among the fullest.
+pub fn Fleet.has_fatal_shelf(self) -> Bool {
+  @plan.shelving is not none and @model.shelf_size(0) > @model.parity
+}
+
 pub table Problem  | message: Str {
   too_many_drives  | "a plan needs too many drives to count"
   too_many_stripes | "a drive holds too many pieces to count"

@@ -6,6 +6,7 @@ import ./options { Layout, Options }
 import ./plan { Plan }
 
 const causes_shown = 3
+const shelf_warning = "Under this plan, one shelf failure alone can lose data.\n"
 
 pub data Report { options: Options, candidates: List<Candidate>, impossible: List<Layout> }
 
@@ -28,9 +29,14 @@ fn Report.heading(self) -> Text {
   var text = """
     Odds of losing any of {data_tb} TB within {quantity(@options.years, "year")}, against a target of {@options.target}.
     A drive holds {drive_tb} TB in pieces of {@options.piece_kb} KB. Hidden damage spoils {damage} a year on each.
-    Trials per plan: {@options.trials.with_commas()}. Seed: {@options.seed}. Confidence that all ranges hold: {@options.confidence}%.
 
     """
+  if @options.shelf_percent is some(percent) {
+    text.add("Shelves fail at {percent}% a year, with all of their drives.\n")
+  }
+
+  text.add("Trials per plan: {@options.trials.with_commas()}. Seed: {@options.seed}. ")
+  text.add("Confidence that all ranges hold: {@options.confidence}%.\n")
   for layout in @impossible {
     text.add("Left out: width {layout.width} with parity {layout.parity} has no room for data.\n")
   }
@@ -39,24 +45,34 @@ fn Report.heading(self) -> Text {
 }
 
 fn Report.plan_table(self) -> Text {
-  titles = "plan,width,parity,fail %,MB/s,scrub days,drives,cost/year,estimate,low,high,target"
+  titles = if @options.per_shelf is none {
+    "plan,width,parity,fail %,MB/s,scrub days,drives,cost/year,estimate,low,high,target"
+  } else {
+    "plan,width,parity,per shelf,fail %,MB/s,scrub days,drives,shelves,cost/year,estimate,low,high,target"
+  }
+
   var rows: List<List<Text>> = [titles.split(',').map(title => "{title}")]
   for at, candidate in @candidates {
     Candidate { fleet, estimate } = candidate
-    rows.push([
-      "{at + 1}",
-      "{fleet.plan.width}",
-      "{fleet.plan.parity}",
+    var row: List<Text> = ["{at + 1}", "{fleet.plan.width}", "{fleet.plan.parity}"]
+    if fleet.plan.shelving is some(shelving) { row.push("{shelving.per_shelf}") }
+    row.append([
       "{fleet.plan.drive.failure_percent}",
       "{fleet.plan.rebuild_speed}",
       if fleet.plan.scrub_days is some(days) { "{days}" } else { "never" },
       fleet.drives.with_commas(),
+    ])
+
+    if fleet.plan.shelving is not none { row.push(fleet.shelves().with_commas()) }
+    row.append([
       fleet.cost.text().with_commas(),
       if estimate.likely is some(odds) { "{odds}" } else { "none seen" },
       if estimate.low is some(odds) { "{odds}" } else { "unknown" },
       "{estimate.high}",
       choice.verdict(estimate, @options.target).name,
     ])
+
+    rows.push(row)
   }
 
   unicode.format_table(rows, List.filled(rows[0].size - 1, Align.right))
@@ -132,6 +148,10 @@ fn Report.conclusion(self) -> Text {
   claim result.starts_with(@recommendation())
 
   var text = @recommendation()
+  if @recommended() is some(at) and @candidates[at].fleet.has_fatal_shelf() {
+    text.add(shelf_warning)
+  }
+
   for at in choice.worth_more_trials(@candidates, @options.target) {
     text.add("Plan {at + 1} may meet the target. More --trials would narrow its range.\n")
   }
@@ -141,7 +161,13 @@ fn Report.conclusion(self) -> Text {
 
 fn describe_plan(plan: Plan) -> Text {
   layout = "{plan.width - plan.parity} data + {plan.parity} parity"
-  drives = "{plan.drive.failure_percent}% drives, rebuilt at {plan.rebuild_speed} MB/s"
+  spread = if plan.shelving is some(shelving) {
+    ", at most {shelving.per_shelf} to a shelf"
+  } else {
+    ""
+  }
+
+  drives = "{plan.drive.failure_percent}% drives{spread}, rebuilt at {plan.rebuild_speed} MB/s"
   days = plan.scrub_days else return "{layout} on {drives} and never scrubbed"
   "{layout} on {drives} and scrubbed every {quantity(days, "day")}"
 }

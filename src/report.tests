@@ -1,7 +1,7 @@
 import ./estimate { CauseCount, Estimate }
 import ./helpers { odds_of }
 import ./history { FaultKind }
-import ./plan { DriveType, Fleet, Money }
+import ./plan { DriveType, Fleet, Money, Shelving }
 import ./reference
 
 // A plan's cost and the ends of its range, where a lower end of 0 is unknown. The target is 1e-6.
@@ -80,4 +80,21 @@ test worded {
   0, 2, :shelf_failure, false => "hidden damage in 2 pieces, then a shelf fails"
   3, 0, :damage, true         => "3 drives down after a shelf failure, then a piece is damaged"
   1, 1, :failure, true        => "1 drive down after a shelf failure and hidden damage in 1 piece, then a drive fails"
+}
+
+test "a shelf's warning comes after the cost, and before the hints" {
+  var report = report_of([(10, 9e-7, 2e-6), (20, 1e-7, 2e-7)])
+  report.candidates[1].fleet.plan.shelving = Shelving {
+    per_shelf: 8,
+    failure_percent: 0.0,
+    cost: 0.0,
+  }
+
+  expect report.conclusion() == """
+    Recommended: plan 2, 2 data + 2 parity on 1% drives, at most 8 to a shelf, rebuilt at 50 MB/s and never scrubbed.
+    It costs 20.00 a year, and its odds of a loss are at most 2.00e-7.
+    Under this plan, one shelf failure alone can lose data.
+    Plan 1 may meet the target. More --trials would narrow its range.
+
+    """
 }
