@@ -7,20 +7,25 @@
 //
 // A shelf answers for all of its drives, even one that was already down when it failed. So nothing
 // else on that shelf is blamed, and the faults of a chain never share a drive.
+import hint
 import ./group { Stripe }
 import ./history { Fault, History, Rebuild }
+import ./model { Model }
 import ./pieces { Pieces }
 
 // The caller has to know that the chain's damage was new, is in this stripe and wasn't repaired.
 pub fn is_to_blame(chain: [Fault], stripe: Stripe, history: History) -> Bool {
+  hint.no_inline()
   model = history.model
   var hit = Pieces.empty(), blamed = 0
-  for by_shelf in [true, false] {
+  for is_after_shelf in [true, false] {
     for rebuild in history.rebuilds {
-      if (rebuild.shelf is not none) != by_shelf or hit.has(rebuild.drive) { continue }
-      if not chain.any(fault => started(fault, rebuild, model.rebuild_time)) { return false }
-      if rebuild.shelf is some(shelf) {
-        for drive in model.shelf_start(shelf)..model.shelf_start(shelf + 1) { hit.add(drive) }
+      if rebuild.is_after_shelf != is_after_shelf or hit.has(rebuild.drive) { continue }
+      fault = chain.first_where(fault => started(fault, rebuild, model)) else return false
+      if is_after_shelf {
+        for drive in model.shelf_start(fault.shelf)..model.shelf_start(fault.shelf + 1) {
+          hit.add(drive)
+        }
       } else {
         hit.add(rebuild.drive)
       }
@@ -42,10 +47,10 @@ pub fn is_to_blame(chain: [Fault], stripe: Stripe, history: History) -> Bool {
 }
 
 // The same drive or shelf may have failed at other times too.
-fn started(fault: Fault, rebuild: Rebuild, rebuild_time: F64) -> Bool {
-  rebuild.ends == fault.time + rebuild_time and match fault.kind {
-    :failure => rebuild.shelf is none and rebuild.drive == fault.drive
+fn started(fault: Fault, rebuild: Rebuild, model: Model) -> Bool {
+  rebuild.ends == fault.time + model.rebuild_time and match fault.kind {
+    :failure => not rebuild.is_after_shelf and rebuild.drive == fault.drive
     :damage => false
-    :shelf_failure => rebuild.shelf == fault.shelf
+    :shelf_failure => rebuild.is_after_shelf and model.is_on_shelf(rebuild.drive, fault.shelf)
   }
 }

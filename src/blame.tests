@@ -1,9 +1,8 @@
-import ./model { Model }
 import ./reference
 
 fn failure(time: F64, drive: Int) -> Fault { Fault { time, kind: :failure, drive } }
 fn damage(time: F64, drive: Int) -> Fault { Fault { time, kind: :damage, drive } }
-fn shelf(time: F64, number: Int) -> Fault { Fault { time, kind: :shelf_failure, shelf: number } }
+fn shelf(time: F64, number: u8) -> Fault { Fault { time, kind: :shelf_failure, shelf: number } }
 
 // Tries every subset of faults that end in a loss, and returns the positions of the one that's
 // blamed. The shelves hold drives 0 to 2, 3 and 4, and 5 and 6. A rebuild takes 1.

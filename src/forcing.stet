@@ -12,8 +12,9 @@
 // The first factor has a formula, and is the weight of every trial. The trials measure the second,
 // by drawing a chain and playing it among natural faults. One weight for all means that no rare,
 // heavy trial can be lurking unseen, so a plain count of losses gives a sound confidence interval.
+import hint
 import random { Rng }
-import ./history { Cause, Fault, FaultKind }
+import ./history { Fault, FaultKind }
 import ./model { Model, Shelf }
 import ./pieces { Pieces }
 
@@ -31,7 +32,7 @@ table Link     | kind: FaultKind {
 
 // What a chain is made of: how many faults of each sort come before its last, and what that is.
 pub type Pattern {
-  failures: Int,
+  pub readonly failures: Int,
   damaged: Int,
   fuller_shelves: Int,
   other_shelves: Int,
@@ -53,11 +54,6 @@ fn Pattern.count(self, link: Link) -> Int {
 pub fn Pattern.has_damage(self) -> Bool { @count(:damage) > 0 }
 pub fn Pattern.has_shelves(self) -> Bool { @count(:fuller_shelf) + @count(:other_shelf) > 0 }
 
-// The cause that a chain with no shelves in it would be.
-pub fn Pattern.cause(self) -> Cause {
-  Cause { missing: @failures, damaged: @damaged, last: @last.kind }
-}
-
 // Returns the start and the end of the drives that aren't on the chain's shelves.
 fn Pattern.other_drives(self, model: Model) -> (Int, Int) {
   (
@@ -68,6 +64,7 @@ fn Pattern.other_drives(self, model: Model) -> (Int, Int) {
 
 pub type Forcing {
   model: Model,
+  period_count: Int,
   patterns: List<Pattern>,
   running_shares: List<F64>,    // Each pattern's share of the chains, added to those before it.
   pub readonly ln_weight: F64,  // It's kept as a logarithm, since it can be too small for a float.
@@ -86,6 +83,7 @@ pub fn Forcing.new(model: Model) -> Forcing {
 
   Forcing {
     model,
+    period_count: period_count(model),
     patterns,
     running_shares: running_totals.map(running => running / total),
     ln_weight: ln_largest + total.ln(),
@@ -94,11 +92,11 @@ pub fn Forcing.new(model: Model) -> Forcing {
 
 // Fills `chain` with faults in order of time, and returns their pattern. Returns none if the chain
 // sticks out of the group's life, which still counts as a trial.
-pub fn Forcing.draw(self, edit chain: List<Fault>, edit rng: Rng) -> Pattern? {
+pub inline fn Forcing.draw(self, edit chain: List<Fault>, edit rng: Rng) -> Pattern? {
   pick = rng.float()
   pattern = @patterns[@running_shares.partition_point(share => share <= pick)]
   period = scrub_period(@model)
-  last_scrub = F64(rng.below(period_count(@model))) * period
+  last_scrub = F64(rng.below(@period_count)) * period
 
   // The last fault comes after all of the damage, so it's the latest of that many draws and one.
   var latest = 0.0
@@ -118,16 +116,34 @@ pub fn Forcing.draw(self, edit chain: List<Fault>, edit rng: Rng) -> Pattern? {
     add_fault(edit chain, last_scrub + rng.float() * since_scrub, :damage)
   }
 
+  // Unless shelves fail, drives are interchangeable too, and the first ones will do.
+  if @model.shelf_rate == 0.0 {
+    add_fault(edit chain, end, pattern.last.kind)
+    return pattern
+  }
+
+  if @finish_with_shelves(pattern, end, edit chain, edit rng) { pattern } else { none }
+}
+
+// Adds the shelves and the last fault. Returns false if a shelf fails before the group's life.
+fn Forcing.finish_with_shelves(
+  self,
+  pattern: Pattern,
+  end: F64,
+  edit chain: List<Fault>,
+  edit rng: Rng,
+) -> Bool {
+  hint.no_inline()
   for at in 0..pattern.fuller_shelves + pattern.other_shelves {
     time = end - rng.float() * rebuild_window(@model)
-    if time < 0.0 { return none }
+    if time < 0.0 { return false }
     shelf = if at < pattern.fuller_shelves {
       at
     } else {
       @model.shelves - 1 - (at - pattern.fuller_shelves)
     }
 
-    add_fault(edit chain, time, :shelf_failure, shelf)
+    add_fault(edit chain, time, :shelf_failure, u8(shelf))
   }
 
   last_shelf = match pattern.last {
@@ -136,11 +152,9 @@ pub fn Forcing.draw(self, edit chain: List<Fault>, edit rng: Rng) -> Pattern? {
     :other_shelf => @model.shelves - 1 - pattern.other_shelves
   }
 
-  add_fault(edit chain, end, pattern.last.kind, last_shelf)
-
-  // Unless shelves fail, drives are interchangeable too, and the first ones will do.
-  if @model.shelf_rate > 0.0 { scatter(edit chain, pattern.other_drives(@model), edit rng) }
-  pattern
+  add_fault(edit chain, end, pattern.last.kind, u8(last_shelf))
+  scatter(edit chain, pattern.other_drives(@model), edit rng)
+  true
 }
 
 // Moves each fault that isn't a shelf's to its own drive in this range, at random.
@@ -156,7 +170,7 @@ fn scatter(edit chain: List<Fault>, drives: (Int, Int), edit rng: Rng) {
 }
 
 // Gives the fault the next drive, and keeps the chain in order. Of equal times, it goes last.
-fn add_fault(edit chain: List<Fault>, time: F64, kind: FaultKind, shelf: Shelf = 0) {
+inline fn add_fault(edit chain: List<Fault>, time: F64, kind: FaultKind, shelf: Shelf = 0) {
   var at = chain.size
   chain.push(Fault { time, kind, drive: chain.size, stripe: forced_stripe, shelf })
   while at > 0 and chain[at - 1].time > time {

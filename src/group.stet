@@ -94,7 +94,7 @@ pub fn Group.fail_drives(edit self, start: Int, end: Int) -> Stripe? {
 }
 
 // Returns whether the stripe is now lost.
-pub fn Group.damage_piece(edit self, stripe: Stripe, drive: Drive) -> Bool {
+pub inline fn Group.damage_piece(edit self, stripe: Stripe, drive: Drive) -> Bool {
   claim result == @is_lost(stripe)
   claim if (old self).has_no_loss() and not result { @has_no_loss() }
   claim every any_stripe: Stripe, any_drive: Drive {
@@ -116,7 +116,8 @@ pub fn Group.scrub(edit self) {
   claim if (old self).has_no_loss() { @has_no_loss() }
   claim identical(self, Group { ..old self, damaged: @damaged })
 
-  @damaged.clear()
+  // Most scrubs find nothing, and testing for that is quicker than clearing.
+  if not @damaged.is_empty() { @damaged.clear() }
 }
 
 // A rebuild has reread every stripe by the time that it finishes, so it does a scrub's work too.

@@ -1,5 +1,6 @@
 // A group of drives as time passes. Faults are given to it in order, and it runs the rebuilds and
 // scrubs that fall between them.
+import hint
 import ./group { Group, Stripe }
 import ./model { Model, Shelf }
 import ./pieces { Drive }
@@ -11,9 +12,9 @@ pub type FaultKind = failure | damage | shelf_failure
 pub data Fault {
   time: F64,
   kind: FaultKind,
+  shelf: Shelf = 0,  // It fits in the padding here, which keeps long chains quick to sort.
   drive: Drive = 0,
   stripe: Stripe = 0,
-  shelf: Shelf = 0,
 }
 
 // How a stripe was lost. It had some missing and some damaged pieces, and then came one more fault.
@@ -28,8 +29,7 @@ pub fn Cause.has_damage(self) -> Bool { @damaged > 0 or @last == :damage }
 
 pub data Loss { stripe: Stripe, cause: Cause }
 
-// `shelf` is the one that took the drive down, unless it failed by itself.
-pub data Rebuild { drive: Drive, ends: F64, shelf: Shelf? = none }
+pub data Rebuild { drive: Drive, ends: F64, is_after_shelf: Bool = false }
 
 pub type History {
   pub readonly model: Model,
@@ -87,7 +87,7 @@ pub fn History.new(model: Model) -> History {
 }
 
 // Goes back to a healthy group at time 0, and keeps the memory for the next trial.
-pub fn History.restart(edit self) {
+pub inline fn History.restart(edit self) {
   claim @is_healthy() and @has_no_loss() and identical(@model, old @model)
 
   while @rebuilds.pop_front() is some(rebuild) { @group.finish_rebuild(rebuild.drive) }
@@ -103,7 +103,7 @@ pub type Outcome =
   | lost(Loss)
 
 // After a loss, the history has to be restarted.
-pub fn History.apply(edit self, fault: Fault) -> Outcome {
+pub inline fn History.apply(edit self, fault: Fault) -> Outcome {
   require @now <= fault.time
   proved require @has_no_loss()
 
@@ -157,11 +157,12 @@ pub fn History.apply(edit self, fault: Fault) -> Outcome {
 }
 
 fn History.fail_shelf(edit self, shelf: Shelf) -> Outcome {
+  hint.no_inline()
   (missing, is_after_shelf) = (@rebuilds.size, @has_shelf_down())
   (start, end) = (@model.shelf_start(shelf), @model.shelf_start(shelf + 1))
   for drive in start..end {
     if @group.is_missing(drive) { continue }
-    @rebuilds.push_back(Rebuild { drive, ends: @now + @model.rebuild_time, shelf })
+    @rebuilds.push_back(Rebuild { drive, ends: @now + @model.rebuild_time, is_after_shelf: true })
   }
 
   if @rebuilds.size == missing { return :no_change }
@@ -170,7 +171,7 @@ fn History.fail_shelf(edit self, shelf: Shelf) -> Outcome {
   :lost(Loss { stripe, cause: Cause { missing, damaged, last: :shelf_failure, is_after_shelf } })
 }
 
-fn History.has_shelf_down(self) -> Bool { @rebuilds.any(rebuild => rebuild.shelf is not none) }
+fn History.has_shelf_down(self) -> Bool { @rebuilds.any(rebuild => rebuild.is_after_shelf) }
 
 // The last fault spoiled only one piece of the stripe, so before it exactly `parity` were bad.
 fn History.loss(self, stripe: Stripe, missing: Int, last: FaultKind) -> Outcome {
@@ -178,7 +179,7 @@ fn History.loss(self, stripe: Stripe, missing: Int, last: FaultKind) -> Outcome 
   :lost(Loss { stripe, cause: Cause { missing, damaged, last, is_after_shelf: @has_shelf_down() } })
 }
 
-fn History.repair_until(edit self, time: F64) {
+inline fn History.repair_until(edit self, time: F64) {
   proved require @now <= time
   claim if (old self).has_no_loss() { @has_no_loss() }
   claim identical(@now, time) and identical(@model, old @model)

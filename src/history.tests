@@ -160,7 +160,9 @@ fn shelved(parity: Int) -> History {
   History.new(Model { ..new_history(0).model, width: 10, parity, shelves: 3, shelf_rate: 1.0 })
 }
 
-fn shelf_failure(time: F64, shelf: Shelf) -> Fault { Fault { time, kind: :shelf_failure, shelf } }
+fn shelf_failure(time: F64, shelf: Int) -> Fault {
+  Fault { time, kind: :shelf_failure, shelf: u8(shelf) }
+}
 
 test "a shelf takes all of its own drives, and no others" {
   (shelf, start, end) = each((0, 0, 4), (1, 4, 7), (2, 7, 10))
@@ -211,7 +213,7 @@ test "a history with shelves agrees with a clock that ticks" (
   rebuild: Wait,
   steps: List<ShelfStep>,
 ) {
-  shelf_of = [0, 0, 0, 1, 1, 2, 2]
+  shelf_of: [u8; 7] = [0, 0, 0, 1, 1, 2, 2]
   drives = List.filled_by(7, drive => drive)
   var history =
     History.new(Model { ..shelved(parity).model, width: 7, rebuild_time: F64(rebuild + 1) })
@@ -264,4 +266,10 @@ test "a history with shelves agrees with a clock that ticks" (
     (now, ticks_left) = (0, [0; 7])
     damaged.clear()
   }
+}
+
+test "the last of 256 shelves takes the last drive" {
+  var history = History.new(Model { ..shelved(1).model, width: 256, shelves: 256 })
+  expect history.apply(shelf_failure(1.0, 255)) == :survived
+  expect history.group.is_missing(255) and history.group.missing_count() == 1
 }

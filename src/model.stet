@@ -4,7 +4,7 @@ import ./group { Parity }
 import ./pieces { max_width }
 
 pub type Width = Int where 1 <= it <= max_width
-pub type Shelf = Int where 0 <= it < max_width
+pub type Shelf = u8
 
 pub data Model {
   width: Width,
@@ -48,6 +48,6 @@ pub fn Model.shelf_start(self, shelf: Int) -> Int {
   shelf * (@width / @shelves) + min(shelf, @fuller_shelves())
 }
 
-pub spec fn Model.is_on_shelf(self, drive: Int, shelf: Int) -> Bool {
+pub fn Model.is_on_shelf(self, drive: Int, shelf: Int) -> Bool {
   0 <= shelf < @shelves and @shelf_start(shelf) <= drive < @shelf_start(shelf + 1)
 }

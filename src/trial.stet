@@ -1,4 +1,8 @@
 // One simulated life of a group.
+//
+// The `inline`s and hints, here and in the code that this calls, keep the work for shelves out of
+// the way of trials that have none. Time a run without shelves before you change them.
+import hint
 import random { Rng }
 import ./blame
 import ./forcing { Forcing, Pattern, forced_stripe }
@@ -49,9 +53,30 @@ pub fn forced_trial(
   // A shelf doesn't take a drive that's already down, and that drive may be back by now. So the
   // chain can fall short, and still be blamed for a loss that comes while its shelves are down.
   if not pattern.has_shelves() { return none }
-  end = min(chain[chain.size - 1].time + model.rebuild_time, model.years)
-  loss = try play_until(end, model, edit next_time, edit history, edit rng)
+  loss = try play_on(chain[chain.size - 1].time, model, next_time, edit history, edit rng)
   cause_if_blamed(loss, chain, pattern, first_damage, history)
+}
+
+// Plays the natural faults for as long as a rebuild that started at `start` would run.
+fn play_on(
+  start: F64,
+  model: Model,
+  next_fault: F64,
+  edit history: History,
+  edit rng: Rng,
+) -> Loss? {
+  proved require history.has_no_loss()
+  claim if result is not none { not history.has_no_loss() }
+
+  hint.no_inline()
+  var next_time = next_fault
+  play_until(
+    min(start + model.rebuild_time, model.years),
+    model,
+    edit next_time,
+    edit history,
+    edit rng,
+  )
 }
 
 inline fn cause_if_blamed(
@@ -69,7 +94,7 @@ inline fn cause_if_blamed(
   is_blamed = if pattern.has_shelves() {
     blame.is_to_blame(chain, loss.stripe, history)
   } else {
-    loss.cause == pattern.cause()
+    loss.cause.missing == pattern.failures and not loss.cause.is_after_shelf
   }
 
   if is_blamed { loss.cause } else { none }
@@ -104,7 +129,8 @@ inline fn natural_fault(model: Model, time: F64, edit rng: Rng) -> Fault {
   // Shelves that never fail use no random numbers, so they leave a seed's losses as they are.
   if model.shelf_rate > 0.0
       and rng.float() * model.fault_rate() < F64(model.shelves) * model.shelf_rate {
-    return Fault { time, kind: :shelf_failure, shelf: rng.below(model.shelves) }
+    hint.cold_path()
+    return Fault { time, kind: :shelf_failure, shelf: u8(rng.below(model.shelves)) }
   }
 
   drive = rng.below(model.width)
