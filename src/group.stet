@@ -66,26 +66,35 @@ pub fn Group.fail_drive(edit self, drive: Drive) -> Stripe? {
   none
 }
 
-// Several drives fail at once, so stripes can be lost by different margins. If the missing drives
-// alone lose nothing, this returns the lost stripe with the most bad pieces, and of those the one
-// that was damaged first.
-pub fn Group.fail_drives(edit self, start: Int, end: Int) -> Stripe? {
-  require 0 <= start <= end <= max_width
+// This is for drives that fail together. Ask `worst_loss` when they're all missing.
+pub fn Group.mark_missing(edit self, drive: Drive) {
+  claim every other: Drive {
+    @is_missing(other) == (other == drive or (old self).is_missing(other))
+  }
+
+  claim identical(self, Group { ..old self, missing: @missing })
+
+  @missing.add(drive)
+}
+
+// Returns a lost stripe, if there is one. If the missing drives alone lose nothing, it's the one
+// with the most bad pieces, and of those the one that was damaged first.
+pub fn Group.worst_loss(self) -> Stripe? {
   claim match result {
     some(stripe) => @is_lost(stripe)
     none => @has_no_loss()
   }
 
-  claim every drive: Drive {
-    @is_missing(drive) == (start <= drive < end or (old self).is_missing(drive))
-  }
-
-  claim identical(self, Group { ..old self, missing: @missing })
-
-  for drive in start..end { @missing.add(drive) }
   if @missing_count() > @parity { return 0 }
   var worst: Stripe? = none, most_bad = Int(@parity)
   for stripe, damage in @damaged {
+    invariant most_bad >= @parity
+    invariant every done: Stripe {
+      if worst is none and not _rest.has(done) { not @is_lost(done) }
+    }
+
+    invariant if worst is some(found) { @is_lost(found) } else { most_bad == @parity }
+
     bad = @missing.count_with(damage)
     if bad > most_bad { (worst, most_bad) = (stripe, bad) }
   }

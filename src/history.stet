@@ -157,18 +157,52 @@ pub inline fn History.apply(edit self, fault: Fault) -> Outcome {
 }
 
 fn History.fail_shelf(edit self, shelf: Shelf) -> Outcome {
+  require shelf < @model.shelves
+  proved require @has_no_loss()
+  claim if result is :lost(loss) { @is_lost(loss.stripe) } else { @has_no_loss() }
+  claim @only_took_down(old self, @model.shelf_start(shelf), @model.shelf_start(shelf + 1))
+
   hint.no_inline()
   (missing, is_after_shelf) = (@rebuilds.size, @has_shelf_down())
   (start, end) = (@model.shelf_start(shelf), @model.shelf_start(shelf + 1))
   for drive in start..end {
-    if @group.is_missing(drive) { continue }
-    @rebuilds.push_back(Rebuild { drive, ends: @now + @model.rebuild_time, is_after_shelf: true })
+    invariant @only_took_down(old self, start, drive)
+    invariant @rebuilds.size >= missing and (@rebuilds.size > missing or @has_no_loss())
+
+    if not @group.is_missing(drive) { @take_down_with_shelf(drive) }
   }
 
   if @rebuilds.size == missing { return :no_change }
-  stripe = @group.fail_drives(start, end) else return :survived
+  stripe = @group.worst_loss() else return :survived
   damaged = if @rebuilds.size > @model.parity { 0 } else { @group.hidden_count(stripe) }
   :lost(Loss { stripe, cause: Cause { missing, damaged, last: :shelf_failure, is_after_shelf } })
+}
+
+fn History.take_down_with_shelf(edit self, drive: Drive) {
+  proved require not @group.is_missing(drive)
+
+  @rebuilds.push_back(Rebuild { drive, ends: @now + @model.rebuild_time, is_after_shelf: true })
+  @group.mark_missing(drive)
+}
+
+// Whether all that has happened since `before` is that the working drives in this range have just
+// failed.
+spec fn History.only_took_down(self, before: History, start: Int, end: Int) -> Bool {
+  identical(@model, before.model)
+    and identical(@now, before.now)
+    and every drive: Drive {
+      @group.is_missing(drive) == (start <= drive < end or before.group.is_missing(drive))
+    }
+    and every stripe: Stripe, drive: Drive {
+      @group.is_damaged(stripe, drive) == before.group.is_damaged(stripe, drive)
+    }
+    and every rebuild in @rebuilds.items() {
+      if before.group.is_missing(rebuild.drive) {
+        before.rebuilds.items().has(rebuild)
+      } else {
+        rebuild.ends == @now + @model.rebuild_time
+      }
+    }
 }
 
 fn History.has_shelf_down(self) -> Bool { @rebuilds.any(rebuild => rebuild.is_after_shelf) }

@@ -51,3 +51,18 @@ pub fn Model.shelf_start(self, shelf: Int) -> Int {
 pub fn Model.is_on_shelf(self, drive: Int, shelf: Int) -> Bool {
   0 <= shelf < @shelves and @shelf_start(shelf) <= drive < @shelf_start(shelf + 1)
 }
+
+// The shelves share out the group's drives, with none left over and none on two shelves.
+pub proof fn shelves_share_out_the_drives(model: Model, a: Int, b: Int) {
+  require 0 <= a <= b < model.shelves
+  claim model.shelf_start(0) == 0 and model.shelf_start(model.shelves) == model.width
+  claim model.shelf_start(a + 1) - model.shelf_start(a) == model.shelf_size(a)
+  claim every drive: Int {
+    if a != b {
+      not (model.is_on_shelf(drive, a) and model.is_on_shelf(drive, b))
+    }
+  }
+
+  // No shelf is empty, or has two drives more than another.
+  claim 1 <= model.shelf_size(b) <= model.shelf_size(a) <= model.shelf_size(b) + 1
+}

@@ -15,6 +15,11 @@ const certain = Odds { digits: 100, exponent: 0 }
 // The highest odds of a loss that the user will accept.
 pub type Target = Odds where it.is_at_most(certain), "has to be at most 1"
 
+// As an exact number, a target is at most 1.00e0.
+claim every target: Target {
+  target.exponent < 0 or (target.exponent == 0 and target.digits == 100)
+}
+
 pub type Rounding = down | nearest | up
 
 pub fn Odds.from_ln(ln_odds: F64, rounding: Rounding) -> Odds {

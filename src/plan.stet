@@ -52,6 +52,10 @@ pub fn Fleet.shelves(self) -> Int { @groups * @model.shelves }
 
 // Whether one shelf failure alone can lose data. The first shelf is among the fullest.
 pub fn Fleet.has_fatal_shelf(self) -> Bool {
+  claim result
+    == (@plan.shelving is not none
+      and any shelf in 0..@model.shelves { @model.shelf_size(shelf) > @model.parity })
+
   @plan.shelving is not none and @model.shelf_size(0) > @model.parity
 }
 
@@ -79,6 +83,16 @@ pub fn Fleet.new(plan: Plan, site: Site) -> Fleet {
       and result.model.width == plan.width
       and result.model.parity == plan.parity
   }
+
+  // No shelf is overfull, and there would be no room for the drives on one shelf fewer.
+  claim if succeeds and plan.shelving is some(shelving) {
+    (result.model.shelves - 1) * shelving.per_shelf < plan.width
+      and every shelf in 0..result.model.shelves {
+        result.model.shelf_size(shelf) <= shelving.per_shelf
+      }
+  }
+
+  claim if succeeds and plan.shelving is none { result.model.shelf_rate == 0.0 }
 
   data_drives = site.data_tb.units.ceil_div(site.drive_tb.units)
   groups = data_drives.ceil_div(plan.width - plan.parity)

@@ -146,6 +146,9 @@ fn Report.recommendation(self) -> Text {
 
 fn Report.conclusion(self) -> Text {
   claim result.starts_with(@recommendation())
+  claim if @recommended() is some(at) and @candidates[at].fleet.has_fatal_shelf() {
+    result.starts_with("{@recommendation()}{shelf_warning}")
+  }
 
   var text = @recommendation()
   if @recommended() is some(at) and @candidates[at].fleet.has_fatal_shelf() {
