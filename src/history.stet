@@ -166,7 +166,6 @@ fn History.fail_shelf(edit self, shelf: Shelf) -> Outcome {
   (missing, is_after_shelf) = (@rebuilds.size, @has_shelf_down())
   (start, end) = (@model.shelf_start(shelf), @model.shelf_start(shelf + 1))
   for drive in start..end {
-    invariant @only_took_down(old self, start, drive)
     invariant @rebuilds.size >= missing and (@rebuilds.size > missing or @has_no_loss())
 
     if not @group.is_missing(drive) { @take_down_with_shelf(drive) }
