@@ -94,7 +94,7 @@ inline fn cause_if_blamed(
   is_blamed = if pattern.has_shelves() {
     blame.is_to_blame(chain, loss.stripe, history)
   } else {
-    loss.cause.missing == pattern.failures and not loss.cause.is_after_shelf
+    loss.cause.missing == pattern.failures
   }
 
   if is_blamed { loss.cause } else { none }
