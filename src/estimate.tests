@@ -157,3 +157,39 @@ test "a loss is never called certain, though a float can't tell its odds from 1"
   found = sharp_estimate(0.5, each(20, 52, 53, 54, 1_000_000))
   expect value(found.low) == 0.999 and value(found.high) == 1.0
 }
+
+// In turn, the losses come mostly from drives and damage, from a mix, and from shelves alone.
+test "ranges hold the exact odds as often as they say, whatever the shelves' part in them" {
+  set_time_limit(120s)
+  (rate, shelf_rate) =
+    each((1e-4, 1e-30), (1e-9, 1e-20), (1e-9, 1e-9), (0.01, 0.02), (1e-12, 1e-6), (0.1, 0.3))
+  model = Model { ..unrepaired(3, rate), shelves: each(1, 3, 8), shelf_rate }
+  exact = reference.at_least_once(reference.odds_without_repairs(model), 3)
+  var misses = 0
+  for seed in 0..100 {
+    found = estimate(model, 3, Sampling { trials: 700, seed, miss_chance: 0.05 })
+    expect value(found.high) < 4.0 * value(found.low)
+    if not (value(found.low) <= exact <= value(found.high)) { misses += 1 }
+  }
+
+  expect misses <= 5
+}
+
+// By the textbook formula, this is n * 1e-3 * (1e-3 * 1e-4)^(n - 1), for n = 128 shelves.
+test "the widest stripe gets the formula's odds of losing every shelf" {
+  model = Model {
+    width: 256,
+    parity: 255,
+    stripes: 1,
+    failure_rate: 1e-30,
+    damage_rate: 0.0,
+    rebuild_time: 1e-4,
+    scrub_interval: 0.1,
+    years: 1.0,
+    shelves: 128,
+    shelf_rate: 1e-3,
+  }
+
+  found = estimate(model, 1, Sampling { trials: 1000, seed: 1, miss_chance: 0.05 })
+  expect found.likely == Odds { digits: 128, exponent: -890 }
+}

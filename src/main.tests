@@ -3,7 +3,7 @@ import server/scenarios { CommandResult, run_command, start_command }
 import ./estimate { Estimate }
 import ./helpers { odds_of }
 import ./model { Model }
-import ./plan { DriveType }
+import ./plan { DriveType, Shelving }
 import ./reference
 
 fn with_tool(scene: fn()) { scenarios.run(main, autostart: false, scene) }
@@ -476,4 +476,59 @@ test "the warning is only for the recommended plan" with scenarios {
   plans = "--width 20 --parity 3,6 --per-shelf 4 --shelf-percent 0.1 --shelf-cost 50 --trials 1000"
   (target, is_warned) = each((1.0, true), (1e-3, false), (1e-9, false))
   expect run("{plans} --target {target}").stdout.contains("one shelf failure alone") == is_warned
+}
+
+// The owner worked these out, to about 2%.
+test "rare losses with shelves get the odds that were worked out by hand" with scenarios {
+  (parity, odds) =
+    each((3, [4.97e-7, 4.83e-5, 9.14e-3, 9.52e-2]), (6, [1.83e-17, 1.44e-11, 2.27e-7, 2.55e-6]))
+  shelves = "--per-shelf 1,2,3,4 --shelf-percent 0.1 --shelf-cost 0"
+  report = run("--width 20 --parity {parity} {shelves} --target 1").stdout
+  for at, expected in odds {
+    [_, _, _, per_shelf, .., low, high, _] = row(report, at + 1) else panic("a short row")
+    expect per_shelf == "{at + 1}"
+    expect 0.98 * expected < number(low) and number(high) < 1.02 * expected
+  }
+}
+
+test "at a shelf rate of 0, a seed gives exactly the losses that it gives without shelves"
+    with scenarios {
+  // Parity 0 is run with natural trials, and the others with forced ones.
+  plans =
+    "--width 10 --parity 0,1,3 --scrub-days 30,never --trials 3000 --seed {each(1, 9)} --target 1"
+  shelves = "--per-shelf {each(1, 4, 256)} --shelf-percent 0 --shelf-cost 0"
+  (plain, shelved) = (run(plans).stdout, run("{plans} {shelves}").stdout)
+  expect causes(shelved).cut_text("Recommended").0 == causes(plain).cut_text("Recommended").0
+  for plan in 1..=6 { expect row(shelved, plan)[10..] == row(plain, plan)[8..] }
+}
+
+test "the ends of the shelves' ranges give odds or a refusal, and never a panic" {
+  set_time_limit(120s)
+  plan = Plan {
+    width: 256,
+    parity: each(0, 3, 255),
+    drive: DriveType { failure_percent: each(1e-30, 1e30), cost: 1.0 },
+    rebuild_speed: each(1e-30, 100.0),
+    scrub_days: none,
+    shelving: Shelving {
+      per_shelf: each(1, 100, 256),
+      failure_percent: each(1e-30, 1e30),
+      cost: 1.0,
+    },
+  }
+
+  options = Options {
+    width: "",
+    parity: "",
+    target: odds_of(1.0),
+    years: each(1e-30, 1.0, 1e30),
+    trials: 5,
+  }
+
+  [candidate] = (estimate_all([plan], options) catch Problem(_) { return }) else panic("one plan")
+  Estimate { likely, low, high, .. } = candidate.estimate
+  expect high.is_at_most(odds_of(1.0))
+  if likely is some(middle) {
+    expect low is some(lower) and lower.is_at_most(middle) and middle.is_at_most(high)
+  }
 }
