@@ -22,7 +22,7 @@ import ./pieces { Pieces }
 // it takes fuller shelves from the group's start and the others from its end.
 pub const forced_stripe = 0
 
-// Shelves come in at most two sizes.
+// The sorts of fault in a chain. A group's shelves come in at most two sizes.
 table Link     | kind: FaultKind {
   failure      | :failure
   damage       | :damage
@@ -233,18 +233,14 @@ fn ln_chain_count(model: Model, pattern: Pattern) -> F64 {
   drive_choices = ln_orderings(end - start, pattern.count(:failure) + pattern.count(:damage))
     - ln_factorial(pattern.failures)
     - ln_factorial(pattern.damaged)
-  shelf_choices = ln_orderings(
-    shelves_that_fail(model, :fuller_shelf),
-    pattern.count(:fuller_shelf),
-  )
-    + ln_orderings(shelves_that_fail(model, :other_shelf), pattern.count(:other_shelf))
+  shelf_choices = ln_shelf_orderings(model, pattern, :fuller_shelf)
+    + ln_shelf_orderings(model, pattern, :other_shelf)
     - ln_factorial(pattern.fuller_shelves)
     - ln_factorial(pattern.other_shelves)
   stripe_choices = if pattern.has_damage() { F64(model.stripes).ln() } else { 0.0 }
-  failures = ln_power(model.failure_rate * rebuild_window(model), pattern.failures) + ln_power(
-    model.shelf_rate * rebuild_window(model),
-    pattern.fuller_shelves + pattern.other_shelves,
-  )
+  window = rebuild_window(model)
+  failures = ln_power(model.failure_rate * window, pattern.failures)
+    + ln_power(model.shelf_rate * window, pattern.fuller_shelves + pattern.other_shelves)
 
   // A fraction x into a period, each piece has had x of a period to be damaged in, and the mean of
   // x^n is 1 / (n + 1).
@@ -257,6 +253,10 @@ fn ln_chain_count(model: Model, pattern: Pattern) -> F64 {
 
   last_fault = (last_rate * F64(period_count(model)) * period).ln()
   drive_choices + shelf_choices + stripe_choices + failures + damage + last_fault
+}
+
+fn ln_shelf_orderings(model: Model, pattern: Pattern, link: Link) -> F64 {
+  ln_orderings(shelves_that_fail(model, link), pattern.count(link))
 }
 
 // No fault is older than the group, however slow its rebuilds or rare its scrubs.

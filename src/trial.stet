@@ -70,13 +70,8 @@ fn play_on(
 
   hint.no_inline()
   var next_time = next_fault
-  play_until(
-    min(start + model.rebuild_time, model.years),
-    model,
-    edit next_time,
-    edit history,
-    edit rng,
-  )
+  end = min(start + model.rebuild_time, model.years)
+  play_until(end, model, edit next_time, edit history, edit rng)
 }
 
 inline fn cause_if_blamed(
