@@ -27,11 +27,9 @@ None.
 - Rates, speeds, times and prices are from 1e-30 to 1e30, and damage rates, shelf rates and prices may also be 0, as any that's too small for a float is taken to be. A drive's failure rate can't be 0. The confidence is a percentage, at least 1 and below 100.
 - A run is refused if a rebuild, the scrub interval or the mean time between a group's faults is under a billionth of `--years`, since the simulation's clock would be too coarse. So is one whose drives, stripes or cents don't fit in 64 bits. A shelf failure counts as one fault. Short of those limits, a long run is neither refused nor warned of.
 - Units are decimal, sizes in TB have at most three decimal places, and a year is 365.25 days.
-- `--per-shelf` (1 to 256), `--shelf-percent` and `--shelf-cost` go together. A run with only some of them is refused, and the message names those that are missing. With none, the report doesn't mention shelves, and the run pays nothing for them in time.
-- Each group has its own shelves, as few as will do, filled as evenly as possible. Every shelf adds to the cost. The table shows `per shelf` as it was given, and the shelves of the whole fleet.
-- Shelves fail independently, at a constant rate, even during rebuilds. A shelf's working drives all fail at that instant, and a drive that's already down keeps its rebuild's end.
-- At a shelf rate of 0, a seed gives exactly the losses that it gives without shelves.
-- If the recommended plan's fullest shelf has more drives than its parity, a warning follows its cost, before any hints, even at a shelf rate of 0.
+- A run with only some of the three shelf options is refused, and the message names those that are missing. With none, the report doesn't mention shelves.
+- The table shows `per shelf` as it was given, and the shelves of the whole fleet.
+- The warning about a shelf follows the recommended plan's cost, before any hints.
 - In a cause that ends "a shelf fails", the drives down are those from just before it. Damage is named only if the missing drives alone would have lost nothing, and is then the worst stripe's damaged pieces on the drives that still work after the shelf has failed.
 - A cause says "down after a shelf failure" if a shelf took any of those drives down. A drive that was already down when its shelf failed wasn't taken down by it.
 - At the defaults, for widths to 40, parity to 6, any spread and shelf rates to 5%, an upper end is within 1.5 times its lower end, in under a second a plan. The widest layouts still finish with a sound range.
