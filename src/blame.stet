@@ -7,7 +7,6 @@
 //
 // A shelf answers for all of its drives, even one that was already down when it failed. So nothing
 // else on that shelf is blamed, and the faults of a chain never share a drive.
-import hint
 import ./group { Stripe }
 import ./history { Fault, History, Rebuild }
 import ./model { Model }
@@ -15,7 +14,6 @@ import ./pieces { Pieces }
 
 // The caller has to know that the chain's damage was new, is in this stripe and wasn't repaired.
 pub fn is_to_blame(chain: [Fault], stripe: Stripe, history: History) -> Bool {
-  hint.no_inline()
   model = history.model
   var hit = Pieces.empty(), blamed = 0
   for is_after_shelf in [true, false] {

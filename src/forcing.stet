@@ -12,7 +12,6 @@
 // The first factor has a formula, and is the weight of every trial. The trials measure the second,
 // by drawing a chain and playing it among natural faults. One weight for all means that no rare,
 // heavy trial can be lurking unseen, so a plain count of losses gives a sound confidence interval.
-import hint
 import random { Rng }
 import ./history { Fault, FaultKind }
 import ./model { Model, Shelf }
@@ -133,7 +132,6 @@ fn Forcing.finish_with_shelves(
   edit chain: List<Fault>,
   edit rng: Rng,
 ) -> Bool {
-  hint.no_inline()
   for at in 0..pattern.fuller_shelves + pattern.other_shelves {
     time = end - rng.float() * rebuild_window(@model)
     if time < 0.0 { return false }

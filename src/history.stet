@@ -1,6 +1,5 @@
 // A group of drives as time passes. Faults are given to it in order, and it runs the rebuilds and
 // scrubs that fall between them.
-import hint
 import ./group { Group, Stripe }
 import ./model { Model, Shelf }
 import ./pieces { Drive }
@@ -162,7 +161,6 @@ fn History.fail_shelf(edit self, shelf: Shelf) -> Outcome {
   claim if result is :lost(loss) { @is_lost(loss.stripe) } else { @has_no_loss() }
   claim @only_took_down(old self, @model.shelf_start(shelf), @model.shelf_start(shelf + 1))
 
-  hint.no_inline()
   (missing, is_after_shelf) = (@rebuilds.size, @has_shelf_down())
   (start, end) = (@model.shelf_start(shelf), @model.shelf_start(shelf + 1))
   for drive in start..end {

@@ -1,8 +1,7 @@
 // One simulated life of a group.
 //
-// The `inline`s and hints, here and in the code that this calls, keep the work for shelves out of
-// the way of trials that have none. Time a run without shelves before you change them.
-import hint
+// The `inline`s, here and in the code that this calls, keep the work for shelves out of the way of
+// trials that have none. Time a run without shelves before you change them.
 import random { Rng }
 import ./blame
 import ./forcing { Forcing, Pattern, forced_stripe }
@@ -68,7 +67,6 @@ fn play_on(
   proved require history.has_no_loss()
   claim if result is not none { not history.has_no_loss() }
 
-  hint.no_inline()
   var next_time = next_fault
   end = min(start + model.rebuild_time, model.years)
   play_until(end, model, edit next_time, edit history, edit rng)
@@ -124,7 +122,6 @@ inline fn natural_fault(model: Model, time: F64, edit rng: Rng) -> Fault {
   // Shelves that never fail use no random numbers, so they leave a seed's losses as they are.
   if model.shelf_rate > 0.0
       and rng.float() * model.fault_rate() < F64(model.shelves) * model.shelf_rate {
-    hint.cold_path()
     return Fault { time, kind: :shelf_failure, shelf: u8(rng.below(model.shelves)) }
   }
 
