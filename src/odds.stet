@@ -10,7 +10,7 @@ Odds is Shown {
   fn text(self) -> Text { "{@digits / 100}.{(@digits % 100).zero_pad(2)}e{@exponent}" }
 }
 
-const certain = Odds { digits: 100, exponent: 0 }
+pub const certain = Odds { digits: 100, exponent: 0 }
 
 // The highest odds of a loss that the user will accept.
 pub type Target = Odds where it.is_at_most(certain), "has to be at most 1"
