@@ -33,6 +33,7 @@ pub data Options {
   trials: Trials = 100_000,  // simulated lives for each plan
   confidence: Confidence = 95.0,  // how sure it is that every plan's range holds
   seed: Int = 1,  // chooses the random numbers
+  durability: Bool = false,  // also show each plan's chance of losing nothing, as a percentage
 }
 
 pub Options is cli.Cli {

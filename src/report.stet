@@ -1,6 +1,7 @@
 // The report that's printed. Plans are numbered from 1, in the order of `candidates`.
 import unicode { Align }
 import ./choice { Candidate }
+import ./durability { durability }
 import ./history { Cause }
 import ./options { Layout, Options }
 import ./plan { Plan }
@@ -46,12 +47,13 @@ fn Report.heading(self) -> Text {
 
 fn Report.plan_table(self) -> Text {
   titles = if @options.per_shelf is none {
-    "plan,width,parity,fail %,MB/s,scrub days,drives,cost/year,estimate,low,high,target"
+    "plan,width,parity,fail %,MB/s,scrub days,drives,cost/year,estimate,low,high"
   } else {
-    "plan,width,parity,per shelf,fail %,MB/s,scrub days,drives,shelves,cost/year,estimate,low,high,target"
+    "plan,width,parity,per shelf,fail %,MB/s,scrub days,drives,shelves,cost/year,estimate,low,high"
   }
 
-  var rows: List<List<Text>> = [titles.split(',').map(title => "{title}")]
+  last_titles = if @options.durability { "durability,target" } else { "target" }
+  var rows: List<List<Text>> = ["{titles},{last_titles}".split(',').map(title => "{title}")]
   for at, candidate in @candidates {
     Candidate { fleet, estimate } = candidate
     var row: List<Text> = ["{at + 1}", "{fleet.plan.width}", "{fleet.plan.parity}"]
@@ -69,9 +71,10 @@ fn Report.plan_table(self) -> Text {
       if estimate.likely is some(odds) { "{odds}" } else { "none seen" },
       if estimate.low is some(odds) { "{odds}" } else { "unknown" },
       "{estimate.high}",
-      choice.verdict(estimate, @options.target).name,
     ])
 
+    if @options.durability { row.push("{durability(estimate.high)}%") }
+    row.push(choice.verdict(estimate, @options.target).name)
     rows.push(row)
   }
 
@@ -144,13 +147,22 @@ fn Report.recommendation(self) -> Text {
     """
 }
 
+// This is empty unless durability was asked for and a plan is recommended.
+fn Report.durability_line(self) -> Text {
+  if not @options.durability { return "" }
+  at = @recommended() else return ""
+  percent = durability(@candidates[at].estimate.high)
+  "By that figure, its durability over {quantity(@options.years, "year")} is {percent}%.\n"
+}
+
 fn Report.conclusion(self) -> Text {
-  claim result.starts_with(@recommendation())
+  claim result.starts_with("{@recommendation()}{@durability_line()}")
   claim if @recommended() is some(at) and @candidates[at].fleet.has_fatal_shelf() {
-    result.starts_with("{@recommendation()}{shelf_warning}")
+    result.starts_with("{@recommendation()}{@durability_line()}{shelf_warning}")
   }
 
   var text = @recommendation()
+  text.add(@durability_line())
   if @recommended() is some(at) and @candidates[at].fleet.has_fatal_shelf() {
     text.add(shelf_warning)
   }

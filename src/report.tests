@@ -98,3 +98,21 @@ test "a shelf's warning comes after the cost, and before the hints" {
 
     """
 }
+
+test "the pick's durability comes after the cost, and before both the warning and the hints" {
+  var report = report_of([(10, 9e-7, 2e-6), (20, 1e-7, 2e-7), (30, 1e-9, 2e-9)])
+  report.options.durability = true
+  report.options.years = 0.5
+  report.candidates[1].fleet.plan.shelving = Shelving {
+    per_shelf: 8,
+    failure_percent: 0.0,
+    cost: 0.0,
+  }
+
+  expect report.conclusion().lines()[1..].join("\n") == """
+    It costs 20.00 a year, and its odds of a loss are at most 2.00e-7.
+    By that figure, its durability over 0.5 years is 99.999980000%.
+    Under this plan, one shelf failure alone can lose data.
+    Plan 1 may meet the target. More --trials would narrow its range.
+    """
+}
