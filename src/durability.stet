@@ -1,5 +1,5 @@
 // The chance that no data is lost, as a percentage.
-import ./odds { Odds, certain }
+import ./odds { Odds, certain, power_of_ten, scaled_value }
 
 // There's always some risk, so it's never 100%.
 pub type Durability = Decimal(9) where 0 <= it < 100
@@ -12,9 +12,26 @@ const steps_in_all = 100_000_000_000
 pub fn durability(high: Odds) -> Durability {
   require high.is_at_most(certain)
 
+  // From 5.00e-12 up, it's at most half a step below the exact figure, and less than half above it.
+  // These numbers are in thousandths of a step.
+  claim if (Odds { digits: 500, exponent: -12 }).is_at_most(high) {
+    exact = 100_000_000_000_000 - high.digits * power_of_ten(high.exponent + 12)
+    exact - 500 <= 1000 * result.units < exact + 500
+  } else {
+    result == 99.999999999
+  }
+
   // Odds below one step count as a whole one, even if they're nearer to none.
   if high.exponent < -11 { return Durability.units(steps_in_all - 1) }
 
   hundredths_of_steps = high.digits * (10).pow(high.exponent + 11)
   Durability.units(steps_in_all - (hundredths_of_steps + 50) / 100)
+}
+
+// A plan with a higher upper end never shows a better durability.
+pub proof fn riskier_is_never_better(safer: Odds, riskier: Odds) {
+  require scaled_value(safer, riskier) <= scaled_value(riskier, safer)
+  require safer.is_at_most(certain), riskier.is_at_most(certain)
+
+  claim durability(riskier) <= durability(safer)
 }

@@ -63,6 +63,14 @@ fn estimate_all(plans: [Plan], options: Options) -> List<Candidate> {
   })
 }
 
+// Turning --durability on or off changes no estimate, range or cause, and doesn't change the pick.
+pub proof fn durability_changes_no_result(options: Options, durability: Bool) {
+  claim if compare_plans(options) returns report {
+    other = compare_plans(Options { ..options, durability })
+    identical(other.candidates, report.candidates) and other.recommended() == report.recommended()
+  }
+}
+
 fn complain(exit_code: u8, message: Str) -> u8 {
   io.report(exit_code, "scrub-odds: {system.unquoted_line(message)}")
 }

@@ -72,7 +72,7 @@ pub spec fn scaled_value(odds: Odds, other: Odds) -> Int {
   odds.digits * power_of_ten(odds.exponent - other.exponent)
 }
 
-spec fn power_of_ten(exponent: Int) -> Int {
+pub spec fn power_of_ten(exponent: Int) -> Int {
   claim result >= if exponent > 0 { 10 } else { 1 }
 
   if exponent <= 0 { 1 } else { 10 * power_of_ten(exponent - 1) }

@@ -147,8 +147,14 @@ fn Report.recommendation(self) -> Text {
     """
 }
 
-// This is empty unless durability was asked for and a plan is recommended.
 fn Report.durability_line(self) -> Text {
+  // It's there only if it was asked for, and it goes by the upper end of the plan that was picked.
+  claim if @options.durability and choice.recommend(@candidates, @options.target) is some(at) {
+    result.ends_with(" is {durability(@candidates[at].estimate.high)}%.\n")
+  } else {
+    result == ""
+  }
+
   if not @options.durability { return "" }
   at = @recommended() else return ""
   percent = durability(@candidates[at].estimate.high)
