@@ -12,6 +12,10 @@ const steps_in_all = 100_000_000_000
 pub fn durability(high: Odds) -> Durability {
   require high.is_at_most(certain)
 
+  // It never promises more than the upper end allows, and a step more would.
+  claim covers(steps_in_all - result.units, high)
+  claim not covers(steps_in_all - result.units - 1, high)
+
   // From 5.00e-12 up, it's at most half a step below the exact figure, and less than half above it.
   // These numbers are in thousandths of a step.
   claim if (Odds { digits: 500, exponent: -12 }).is_at_most(high) {
@@ -26,6 +30,12 @@ pub fn durability(high: Odds) -> Durability {
 
   hundredths_of_steps = high.digits * (10).pow(high.exponent + 11)
   Durability.units(steps_in_all - (hundredths_of_steps + 50) / 100)
+}
+
+// Whether a risk of this many steps is at least these odds, as exact numbers. The odds are
+// digits * 10^(exponent + 9) steps.
+spec fn covers(steps: Int, odds: Odds) -> Bool {
+  steps * power_of_ten(-(odds.exponent + 9)) >= odds.digits * power_of_ten(odds.exponent + 9)
 }
 
 // A plan with a higher upper end never shows a better durability.
