@@ -1,7 +1,7 @@
 # Notes
 
 ## Open questions about the spec
-- What should `--durability` show for an upper end below 5.00e-12? Rounding to the nearest, as its ticket asks, gives 100.000000000%, which says that the risk is zero and breaks rule 4. So it shows 99.999999999%, and only `high` tells such plans apart. Wider layouts get there easily: `--width 20 --parity 5` does. More places, or a mark such as `>99.999999999%`, would also keep the rule.
+None.
 
 ## Rules that must always hold
 1. A stripe counts as lost exactly when its missing and damaged pieces outnumber its parity pieces, with shelves or without. A piece counts once, however it went bad.
@@ -14,6 +14,7 @@
 8. A target is never above 1. Its type has no such value.
 9. Asking for durability changes no estimate, range, verdict, cause, recommendation or exit code.
 10. A plan with a higher upper end never shows a better durability.
+11. A durability is never above 100 × (1 − high).
 
 ## Other rules
 - Odds have three significant digits. A range is rounded outward and a target is cut down to three digits, and the verdict goes by those printed figures. A lower end is at most 9.99e-1, since a loss is never certain.
@@ -32,7 +33,7 @@
 - A run with only some of the three shelf options is refused, and the message names those that are missing. With none, the report doesn't mention shelves.
 - The table shows `per shelf` as it was given, and the shelves of the whole fleet.
 - The recommended plan's cost is followed by its durability, if that was asked for, then by any warning about a shelf, and then by any hints.
-- A durability is 100 × (1 − high), from the upper end as it's printed. It has nine decimal places, and is rounded to the nearest, with an exact half going down, but is at most 99.999999999%. Every plan has one, whatever its verdict.
+- A durability is 100 × (1 − high), from the upper end as it's printed. It's rounded down to nine decimal places, so it's at most 99.999999999%. Every plan has one, whatever its verdict.
 - In a cause that ends "a shelf fails", the drives down are those from just before it. Damage is named only if the missing drives alone would have lost nothing, and is then the worst stripe's damaged pieces on the drives that still work after the shelf has failed.
 - A cause says "down after a shelf failure" if a shelf took any of those drives down. A drive that was already down when its shelf failed wasn't taken down by it.
 - At the defaults, for widths to 40, parity to 6, any spread and shelf rates to 5%, an upper end is within 1.5 times its lower end, in under a second a plan. The widest layouts still finish with a sound range.

@@ -7,8 +7,8 @@ pub type Durability = Decimal(9) where 0 <= it < 100
 // A step is the last decimal place of a durability, or odds of 1e-11.
 const steps_in_all = 100_000_000_000
 
-// Works out 100 * (1 - high) to the nearest step, with a half going down. It doesn't go by way of a
-// float, which can't tell an exact half.
+// Works out 100 * (1 - high) and rounds it down to a step. It doesn't go by way of a float, which
+// could land on the wrong side of one.
 pub fn durability(high: Odds) -> Durability {
   require high.is_at_most(certain)
 
@@ -16,20 +16,11 @@ pub fn durability(high: Odds) -> Durability {
   claim covers(steps_in_all - result.units, high)
   claim not covers(steps_in_all - result.units - 1, high)
 
-  // From 5.00e-12 up, it's at most half a step below the exact figure, and less than half above it.
-  // These numbers are in thousandths of a step.
-  claim if (Odds { digits: 500, exponent: -12 }).is_at_most(high) {
-    exact = 100_000_000_000_000 - high.digits * power_of_ten(high.exponent + 12)
-    exact - 500 <= 1000 * result.units < exact + 500
-  } else {
-    result == 99.999999999
-  }
-
-  // Odds below one step count as a whole one, even if they're nearer to none.
+  // Odds below one step count as a whole one.
   if high.exponent < -11 { return Durability.units(steps_in_all - 1) }
 
   hundredths_of_steps = high.digits * (10).pow(high.exponent + 11)
-  Durability.units(steps_in_all - (hundredths_of_steps + 50) / 100)
+  Durability.units(steps_in_all - hundredths_of_steps.ceil_div(100))
 }
 
 // Whether a risk of this many steps is at least these odds, as exact numbers. The odds are

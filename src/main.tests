@@ -564,7 +564,7 @@ test "durability gets a column, and a line after the cost" with scenarios {
     == CommandResult { stdout: expected }
 }
 
-test "a durability is rounded to the nearest, and an exact half goes down" with scenarios {
+test "a durability is rounded down, even where the figure above is nearer" with scenarios {
   expected = """
     Odds of losing any of 1000 TB within 5 years, against a target of 1.00e-10.
     A drive holds 16 TB in pieces of 256 KB. Hidden damage spoils 0.1 pieces a year on each.
@@ -573,7 +573,7 @@ test "a durability is rounded to the nearest, and an exact half goes down" with 
     plan  width  parity  fail %  MB/s  scrub days  drives  cost/year  estimate       low      high     durability  target
        1     20       4     1.5   100          30      80   5,115.84  1.65e-10  1.64e-10  1.65e-10  99.999999983%  misses
        2     12       4     1.5   100          30      96   6,139.01  1.73e-11  1.72e-11  1.73e-11  99.999999998%  meets
-       3     16       4     1.5   100          30      96   6,139.01  7.05e-11  7.03e-11  7.06e-11  99.999999993%  meets
+       3     16       4     1.5   100          30      96   6,139.01  7.05e-11  7.03e-11  7.06e-11  99.999999992%  meets
        4     14       4     1.5   100          30      98   6,266.90  3.79e-11  3.78e-11  3.80e-11  99.999999996%  meets
 
     plan   losses  share  leading causes
