@@ -664,6 +664,7 @@ test "a plan with no losses has a durability, and the line comes before the hint
     Recommended: plan 2, 8 data + 2 parity on 1.5% drives, rebuilt at 100 MB/s and never scrubbed.
     It costs 5,580.00 a year, and its odds of a loss are at most 9.22e-3.
     By that figure, its durability over 5 years is 99.078000000%.
+    This plan relies on rebuilds to repair hidden damage. If yours don't, its risk is higher.
     Plan 1 may meet the target. More --trials would narrow its range.
 
     """
@@ -774,4 +775,26 @@ test "the pick's durability is rounded down, and a far safer plan's stays below 
     """
   expect run("--width 16 --parity 4,6 --target 1e-10 --durability")
     == CommandResult { stdout: expected }
+}
+
+test "a pick that's never scrubbed is said to rely on rebuilds" with scenarios {
+  expected = """
+    Odds of losing any of 1000 TB within 5 years, against a target of 2.00e-2.
+    A drive holds 16 TB in pieces of 256 KB. Hidden damage spoils 0.001 pieces a year on each.
+    Trials per plan: 100,000. Seed: 1. Confidence that all ranges hold: 95%.
+
+    plan  width  parity  fail %  MB/s  scrub days  drives  cost/year  estimate      low     high  target
+       1    100       2       5   100       never     100   6,200.00   1.86e-2  1.81e-2  1.91e-2  meets
+
+    plan  losses  share  leading causes
+       1   6,960  60.4%  1 drive down and hidden damage in 1 piece, then a drive fails
+           4,466  38.8%  2 drives down, then a drive fails
+
+    Recommended: plan 1, 98 data + 2 parity on 5% drives, rebuilt at 100 MB/s and never scrubbed.
+    It costs 6,200.00 a year, and its odds of a loss are at most 1.91e-2.
+    This plan relies on rebuilds to repair hidden damage. If yours don't, its risk is higher.
+
+    """
+  plan = "--width 100 --parity 2 --failure-percent 5 --damage-rate 0.001 --scrub-days never"
+  expect run("{plan} --target 0.02") == CommandResult { stdout: expected }
 }
