@@ -798,3 +798,10 @@ test "a pick that's never scrubbed is said to rely on rebuilds" with scenarios {
   plan = "--width 100 --parity 2 --failure-percent 5 --damage-rate 0.001 --scrub-days never"
   expect run("{plan} --target 0.02") == CommandResult { stdout: expected }
 }
+
+// The cheaper plan is never scrubbed, and has odds of 4.51e-6. The other has 4.10e-7.
+test "only the recommended plan is said to rely on rebuilds" with scenarios {
+  plans = "--width 20 --parity 3 --scrub-days 30,never --trials 1000"
+  (target, is_warned) = each((1.0, true), (1e-6, false), (1e-9, false))
+  expect run("{plans} --target {target}").stdout.contains("relies on rebuilds") == is_warned
+}

@@ -1,3 +1,4 @@
+import cli
 import ./estimate { CauseCount, Estimate }
 import ./helpers { odds_of }
 import ./history { FaultKind }
@@ -115,4 +116,43 @@ test "the pick's durability comes after the cost, and before both the warning an
     Under this plan, one shelf failure alone can lose data.
     Plan 1 may meet the target. More --trials would narrow its range.
     """
+}
+
+// The lines after the cost, if this command's only plan is recommended.
+fn after_cost(command: Str) -> Text {
+  options = cli.parse<Options>("scrub-odds", "{command} --target 1".words().list())
+  fleet = Fleet.new(options.request().plans[0], options.site())
+  estimate = Estimate { likely: none, low: none, high: odds_of(0.5), causes: [] }
+  report = Report { options, candidates: [Candidate { fleet, estimate }], impossible: [] }
+  report.conclusion().lines()[2..].join("\n")
+}
+
+const relies_on_rebuilds =
+  "This plan relies on rebuilds to repair hidden damage. If yours don't, its risk is higher."
+
+// Rates are in tenths of a percent and days in millionths, so that this arithmetic is exact. The
+// intervals are the three nearest to an average of one failure, which many of them hit exactly.
+test "a pick relies on rebuilds exactly when it averages over one failure between scrubs" {
+  one_failure = 1000 * 365_250_000
+  for width in 1..=256 {
+    for tenths in [1, 2, 4, 8, 15, 16, 32, 50, 64, 487] {
+      for offset in -1..=1 {
+        millionths = one_failure / (width * tenths) + offset
+        plan =
+          "--width {width} --parity 0 --failure-percent {tenths}e-1 --scrub-days {millionths}e-6"
+        expect after_cost(plan).contains(relies_on_rebuilds)
+          == (width * tenths * millionths > one_failure)
+      }
+    }
+  }
+}
+
+test "a pick relies on rebuilds only if there's damage, and shelves don't count toward it" {
+  (damage, is_damaged) = each(("0", false), ("-0", false), ("1e-30", true), ("0.1", true))
+  (days, is_rare) =
+    each(("365.25", false), ("365.2500000001", true), ("1e30", true), ("never", true))
+  shelves = each("", "--per-shelf 1 --shelf-percent 1000 --shelf-cost 0")
+  plan = "--width 20 --parity 3 --failure-percent 5 --scrub-days {days} {shelves}"
+  expect after_cost("{plan} --damage-rate {damage}")
+    == if is_damaged and is_rare { relies_on_rebuilds } else { "" }
 }
