@@ -15,6 +15,7 @@ None.
 9. Asking for durability changes no estimate, range, verdict, cause, recommendation or exit code.
 10. A plan with a higher upper end never shows a better durability.
 11. A durability is never above 100 × (1 − high).
+12. A warning is printed exactly when its rule says, and changes no estimate, range, verdict, cause, recommendation or exit code.
 
 ## Other rules
 - Odds have three significant digits. A range is rounded outward and a target is cut down to three digits, and the verdict goes by those printed figures. A lower end is at most 9.99e-1, since a loss is never certain.
@@ -32,7 +33,8 @@ None.
 - Units are decimal, sizes in TB have at most three decimal places, and a year is 365.25 days.
 - A run with only some of the three shelf options is refused, and the message names those that are missing. With none, the report doesn't mention shelves.
 - The table shows `per shelf` as it was given, and the shelves of the whole fleet.
-- The recommended plan's cost is followed by its durability, if that was asked for, then by any warning about a shelf, and then by any hints.
+- The recommended plan's cost is followed by its durability, if that was asked for, then by any warnings, and then by any hints.
+- A warning's rule goes by the plan's figures as the report prints them, with no rounding, so a plan that's exactly at a limit isn't warned of. A figure with over 15 significant digits may be rounded as it's read.
 - A durability is 100 × (1 − high), from the upper end as it's printed. It's rounded down to nine decimal places, so it's at most 99.999999999%. Every plan has one, whatever its verdict.
 - In a cause that ends "a shelf fails", the drives down are those from just before it. Damage is named only if the missing drives alone would have lost nothing, and is then the worst stripe's damaged pieces on the drives that still work after the shelf has failed.
 - A cause says "down after a shelf failure" if a shelf took any of those drives down. A drive that was already down when its shelf failed wasn't taken down by it.

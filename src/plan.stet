@@ -1,4 +1,5 @@
 // A plan in the user's units: how many drives it needs, what it costs, and its model.
+import ./exact { product }
 import ./group { Parity }
 import ./model { Model, Width }
 
@@ -57,6 +58,14 @@ pub fn Fleet.has_fatal_shelf(self) -> Bool {
       and any shelf in 0..@model.shelves { @model.shelf_size(shelf) > @model.parity })
 
   @plan.shelving is not none and @model.shelf_size(0) > @model.parity
+}
+
+// Whether hidden damage is left to rebuilds: there are no scrubs, or a group averages more than one
+// drive failure between them. Shelves don't count toward that.
+pub fn Plan.relies_on_rebuilds(self, site: Site) -> Bool {
+  if site.damage_rate == 0.0 { return false }
+  days = @scrub_days else return true
+  product([F64(@width), @drive.failure_percent, days]).is_above(product([100.0, days_per_year]))
 }
 
 pub table Problem  | message: Str {

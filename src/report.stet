@@ -9,6 +9,9 @@ import ./plan { Plan }
 const causes_shown = 3
 const shelf_warning = "Under this plan, one shelf failure alone can lose data.\n"
 
+const rebuild_warning =
+  "This plan relies on rebuilds to repair hidden damage. If yours don't, its risk is higher.\n"
+
 pub data Report { options: Options, candidates: List<Candidate>, impossible: List<Layout> }
 
 pub fn Report.recommended(self) -> Int? { choice.recommend(@candidates, @options.target) }
@@ -161,18 +164,24 @@ fn Report.durability_line(self) -> Text {
   "By that figure, its durability over {quantity(@options.years, "year")} is {percent}%.\n"
 }
 
+fn Report.warnings(self) -> Text {
+  at = @recommended() else return ""
+  fleet = @candidates[at].fleet
+  var text = ""
+  if fleet.has_fatal_shelf() { text.add(shelf_warning) }
+  if fleet.plan.relies_on_rebuilds(@options.site()) { text.add(rebuild_warning) }
+  text
+}
+
 fn Report.conclusion(self) -> Text {
-  claim result.starts_with("{@recommendation()}{@durability_line()}")
+  claim result.starts_with("{@recommendation()}{@durability_line()}{@warnings()}")
   claim if @recommended() is some(at) and @candidates[at].fleet.has_fatal_shelf() {
     result.starts_with("{@recommendation()}{@durability_line()}{shelf_warning}")
   }
 
   var text = @recommendation()
   text.add(@durability_line())
-  if @recommended() is some(at) and @candidates[at].fleet.has_fatal_shelf() {
-    text.add(shelf_warning)
-  }
-
+  text.add(@warnings())
   for at in choice.worth_more_trials(@candidates, @options.target) {
     text.add("Plan {at + 1} may meet the target. More --trials would narrow its range.\n")
   }

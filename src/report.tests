@@ -38,6 +38,7 @@ test "more trials are suggested only for unsure plans that are cheaper than the 
   expect report_of(offers).conclusion() == """
     Recommended: plan 5, 5 data + 2 parity on 1% drives, rebuilt at 50 MB/s and never scrubbed.
     It costs 30.00 a year, and its odds of a loss are at most 2.00e-7.
+    This plan relies on rebuilds to repair hidden damage. If yours don't, its risk is higher.
     Plan 2 may meet the target. More --trials would narrow its range.
     Plan 3 may meet the target. More --trials would narrow its range.
 
@@ -95,12 +96,13 @@ test "a shelf's warning comes after the cost, and before the hints" {
     Recommended: plan 2, 2 data + 2 parity on 1% drives, at most 8 to a shelf, rebuilt at 50 MB/s and never scrubbed.
     It costs 20.00 a year, and its odds of a loss are at most 2.00e-7.
     Under this plan, one shelf failure alone can lose data.
+    This plan relies on rebuilds to repair hidden damage. If yours don't, its risk is higher.
     Plan 1 may meet the target. More --trials would narrow its range.
 
     """
 }
 
-test "the pick's durability comes after the cost, and before both the warning and the hints" {
+test "the pick's durability comes after the cost, and before both the warnings and the hints" {
   var report = report_of([(10, 9e-7, 2e-6), (20, 1e-7, 2e-7), (30, 1e-9, 2e-9)])
   report.options.durability = true
   report.options.years = 0.5
@@ -114,6 +116,7 @@ test "the pick's durability comes after the cost, and before both the warning an
     It costs 20.00 a year, and its odds of a loss are at most 2.00e-7.
     By that figure, its durability over 0.5 years is 99.999980000%.
     Under this plan, one shelf failure alone can lose data.
+    This plan relies on rebuilds to repair hidden damage. If yours don't, its risk is higher.
     Plan 1 may meet the target. More --trials would narrow its range.
     """
 }
