@@ -888,3 +888,10 @@ test "all three warnings come in order, after the durability" with scenarios {
   expect run("{plan} {shelves} --years 1 --trials 10000 --target 0.9 --durability")
     == CommandResult { stdout: expected }
 }
+
+// A rebuild takes 1.85 days. The cheaper plan has odds of 4.10e-7, and the other has 3.32e-8.
+test "only the recommended plan's scrubs are warned of" with scenarios {
+  plans = "--width 20 --parity 3 --scrub-days 30,1 --trials 1000"
+  (target, is_warned) = each((1.0, false), (1e-7, true), (1e-9, false))
+  expect run("{plans} --target {target}").stdout.contains("faster than it's rebuilt") == is_warned
+}

@@ -159,3 +159,29 @@ test "a pick relies on rebuilds only if there's damage, and shelves don't count 
   expect after_cost("{plan} --damage-rate {damage}")
     == if is_damaged and is_rare { relies_on_rebuilds } else { "" }
 }
+
+const scrubs_too_fast =
+  "This plan's scrubs have to read a drive faster than it's rebuilt. Check that your drives can."
+
+// Speeds are in tenths of a MB/s, days in hundredths and sizes in GB, so that this arithmetic is
+// exact. The sizes are the three nearest to what's rebuilt in one interval, and many are just that.
+test "a pick's scrubs are too fast exactly when they're closer together than a rebuild is long" {
+  for tenths in [15, 125, 625, 1000, 1875, 2500, 12_345] {
+    for hundredths in 2..=300 {
+      rebuilt_kb = tenths * hundredths * 86_400
+      for offset in -1..=1 {
+        gigabytes = rebuilt_kb / 1_000_000 + offset
+        repairs = "--rebuild-speed {tenths}e-1 --scrub-days {hundredths}e-2"
+        plan = "--width 8 --parity 2 --drive-tb {F64.from_decimal(gigabytes, -3)} {repairs}"
+        expect after_cost(plan)
+          == if rebuilt_kb < gigabytes * 1_000_000 { scrubs_too_fast } else { "" }
+      }
+    }
+  }
+}
+
+test "scrubs are too fast even with no damage, but not if there are none" {
+  (days, expected) = each(("1e30", ""), ("1e-5", scrubs_too_fast), ("never", ""))
+  drives = "--damage-rate 0 --rebuild-speed {each(1e-20, 1000.0)}"
+  expect after_cost("--width 8 --parity 2 {drives} --scrub-days {days}") == expected
+}
