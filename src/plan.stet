@@ -4,7 +4,8 @@ import ./group { Parity }
 import ./model { Model, Width }
 
 const days_per_year = 365.25
-const seconds_per_year = days_per_year * 86_400.0
+const seconds_per_day = 86_400.0
+const seconds_per_year = days_per_year * seconds_per_day
 
 // The simulation's clock is a float, which can't tell apart times much closer than the group's life
 // over this. Shorter rebuilds would seem to overlap less than they do, and hide losses.
@@ -66,6 +67,12 @@ pub fn Plan.relies_on_rebuilds(self, site: Site) -> Bool {
   if site.damage_rate == 0.0 { return false }
   days = @scrub_days else return true
   product([F64(@width), @drive.failure_percent, days]).is_above(product([100.0, days_per_year]))
+}
+
+// Whether the scrub interval is shorter than one drive's rebuild.
+pub fn Plan.scrubs_outpace_rebuilds(self, site: Site) -> Bool {
+  days = @scrub_days else return false
+  product([drive_megabytes(site)]).is_above(product([@rebuild_speed, days, seconds_per_day]))
 }
 
 pub table Problem  | message: Str {

@@ -12,6 +12,9 @@ const shelf_warning = "Under this plan, one shelf failure alone can lose data.\n
 const rebuild_warning =
   "This plan relies on rebuilds to repair hidden damage. If yours don't, its risk is higher.\n"
 
+const scrub_warning =
+  "This plan's scrubs have to read a drive faster than it's rebuilt. Check that your drives can.\n"
+
 pub data Report { options: Options, candidates: List<Candidate>, impossible: List<Layout> }
 
 pub fn Report.recommended(self) -> Int? { choice.recommend(@candidates, @options.target) }
@@ -170,6 +173,7 @@ fn Report.warnings(self) -> Text {
   var text = ""
   if fleet.has_fatal_shelf() { text.add(shelf_warning) }
   if fleet.plan.relies_on_rebuilds(@options.site()) { text.add(rebuild_warning) }
+  if fleet.plan.scrubs_outpace_rebuilds(@options.site()) { text.add(scrub_warning) }
   text
 }
 
