@@ -895,3 +895,35 @@ test "only the recommended plan's scrubs are warned of" with scenarios {
   (target, is_warned) = each((1.0, false), (1e-7, true), (1e-9, false))
   expect run("{plans} --target {target}").stdout.contains("faster than it's rebuilt") == is_warned
 }
+
+fn refused_as_repeated(option: Str) -> CommandResult {
+  CommandResult { exit_code: 2, stderr: "scrub-odds: {option} was given twice (see --help)\n" }
+}
+
+test "a repeated option is refused, and named" with scenarios {
+  expect run("--width 10 --parity 3 --parity 4 --target 1e-6") == refused_as_repeated("--parity")
+  expect run("--target 1e-9 --width 10 --parity 3 --target 1e-6") == refused_as_repeated("--target")
+}
+
+// The options come from the help, so that any which are added later are tried too.
+test "every option that takes a value is refused if it's repeated, even with the same value"
+    with scenarios {
+  var options = List<Text>()
+  for line in run("--help").stdout.lines() {
+    usage = line.trim().cut_text("  ").0
+    if usage.starts_with("--") and usage.cut(' ') is (name, some(_)) { options.push(name) }
+  }
+
+  expect options.size >= 20
+  command = options.map(name => "{name} {if name == "--width" { 2 } else { 1 }}").join(" ")
+  expect run(command).exit_code == 0
+  for name in options {
+    expect run("{command} {name} 1") == refused_as_repeated(name)
+    expect run("{name}=1 {command}") == refused_as_repeated(name)
+  }
+}
+
+test "--durability may be repeated, since it has no value to drop" with scenarios {
+  command = "--width 20 --parity 3 --target 1e-6 --trials 100 --durability"
+  expect run("{command} --durability") == CommandResult { stdout: run(command).stdout }
+}
