@@ -16,6 +16,7 @@ None.
 10. A plan with a higher upper end never shows a better durability.
 11. A durability is never above 100 × (1 − high).
 12. A warning is printed exactly when its rule says, and changes no estimate, range, verdict, cause, recommendation or exit code.
+13. No option's value is dropped without my being told.
 
 ## Other rules
 - Odds have three significant digits. A range is rounded outward and a target is cut down to three digits, and the verdict goes by those printed figures. A lower end is at most 9.99e-1, since a loss is never certain.
@@ -26,7 +27,7 @@ None.
 - A plan with no losses shows `none seen` as its estimate and `unknown` as its lower end.
 - A plan shows up to three causes, and leaves out those below 1% of its losses. Their shares have no range of their own, so the counts are shown beside them.
 - A combination whose parity isn't below its width is left out, and named in the report. If all are, the run is refused.
-- If an option is given twice, the last one counts, even for a list. A value that's in a list twice gives its plans twice.
+- `--durability` may be given twice, since it takes no value. A value that's in a list twice gives its plans twice.
 - A stripe has at most 256 pieces, which is the most that a Reed-Solomon code over bytes allows, and the size of the packed state.
 - Rates, speeds, times and prices are from 1e-30 to 1e30, and damage rates, shelf rates and prices may also be 0, as any that's too small for a float is taken to be. A drive's failure rate can't be 0. The confidence is a percentage, at least 1 and below 100.
 - A run is refused if a rebuild, the scrub interval or the mean time between a group's faults is under a billionth of `--years`, since the simulation's clock would be too coarse. So is one whose drives, stripes or cents don't fit in 64 bits. A shelf failure counts as one fault. Short of those limits, a long run is neither refused nor warned of.

@@ -90,7 +90,7 @@ fn main() -> u8 {
     any cli.read<Options>(_, _, _, _, _) returned options { identical(compared, options) }
   }
 
-  options = cli.read<Options>("scrub-odds") catch e { return cli.report(e) }
+  options = cli.read<Options>("scrub-odds", reject_repeats: true) catch e { return cli.report(e) }
   report = compare_plans(options) catch e {
     return match e {
       InvalidOption(invalid) => complain(2, invalid.message)

@@ -260,24 +260,25 @@ test "a large fleet of wide groups gets the odds that its options describe" with
 }
 
 test "a bad command line exits with 2, and prints no report" with scenarios {
-  result = run(
-    "--width 8 --parity 2 --target 1e-6 " + each(
-      "--target 0",
-      "--target 1.5",
-      "--parity 8",
-      "--trials 0",
-      "--confidence 0.95",
-      "--confidence 100",
-      "--years 0",
-      "--damage-rate -1",
-      "--drive-tb 0",
-      "--piece-kb 0",
-    )
+  (name, value) = each(
+    ("--target", "0"),
+    ("--target", "1.5"),
+    ("--parity", "8"),
+    ("--trials", "0"),
+    ("--confidence", "0.95"),
+    ("--confidence", "100"),
+    ("--years", "0"),
+    ("--damage-rate", "-1"),
+    ("--drive-tb", "0"),
+    ("--piece-kb", "0"),
   )
 
+  others = ["--width 8", "--parity 2", "--target 1e-6"].filter(other => not other.starts_with(name))
+  result = run("{others.join(" ")} {name} {value}")
   expect result.exit_code == 2
     and result.stdout == ""
-    and result.stderr.starts_with("scrub-odds: --")
+    and result.stderr.starts_with("scrub-odds: {name}")
+    and result != refused_as_repeated(name)
 }
 
 test "one plan that can't be simulated stops the whole run" with scenarios {

@@ -2,6 +2,7 @@ fn request_for(line: Str) -> Request {
   cli.parse<Options>("scrub-odds", "--target 1e-6 {line}".words().list()).request()
 }
 
+// The line may override the width or the parity, since only main refuses a repeated option.
 fn refusal(line: Str) -> Text {
   _ = request_for("--width 8 --parity 2 {line}") catch InvalidOption(e) { return e.message }
   "accepted"
