@@ -288,8 +288,9 @@ test "one plan that can't be simulated stops the whole run" with scenarios {
 }
 
 test "a reader that goes away ends the tool with 141" with scenarios {
+  arguments = each("--width 8 --parity 2 --target 1e-6 --trials 10", "--help")
   with_tool(() => {
-    process = start_command("--width 8 --parity 2 --target 1e-6 --trials 10")
+    process = start_command(arguments)
     process.close_output()
     expect process.wait_for_exit(1m) == 141
   })
@@ -927,4 +928,36 @@ test "every option that takes a value is refused if it's repeated, even with the
 test "--durability may be repeated, since it has no value to drop" with scenarios {
   command = "--width 20 --parity 3 --target 1e-6 --trials 100 --durability"
   expect run("{command} --durability") == CommandResult { stdout: run(command).stdout }
+}
+
+test "the whole help" with scenarios {
+  expected = """
+    usage: scrub-odds [options]
+    Estimates the odds of losing data under each plan, and recommends the cheapest that meets a
+    target. A LIST has commas between its values, and every combination of them is a plan.
+      --width LIST            pieces in a stripe, counting parity (required)
+      --parity LIST           parity pieces in a stripe (required)
+      --target ODDS           the highest acceptable odds of any loss within --years (required)
+      --failure-percent LIST  failures a year for every 100 drives, for each type of drive (1.5 by default)
+      --drive-cost LIST       a drive's price for a year, for each type of drive (60 by default)
+      --rebuild-speed LIST    MB/s at which a failed drive is rebuilt (100 by default)
+      --scrub-days LIST       days between rereads of every block, or never (30 by default)
+      --per-shelf LIST        the most drives on a shelf; give all three shelf options or none
+      --shelf-percent N       failures a year for every 100 shelves
+      --shelf-cost N          a shelf's price for a year
+      --damage-rate N         pieces with new hidden damage, for each drive in a year (0.1 by default)
+      --years N               how long the data has to last (5 by default)
+      --data-tb N             the data to store, without parity (1000.000 by default)
+      --drive-tb N            the size of a drive (16.000 by default)
+      --piece-kb N            the size of a piece (256 by default)
+      --scrub-cost N          the price of rereading a TB (0.01 by default)
+      --rebuild-cost N        a year's price of 1 MB/s of rebuild speed, for each drive (0.02 by default)
+      --trials N              simulated lives for each plan (at least 1) (100000 by default)
+      --confidence PERCENT    how sure it is that every plan's range holds (95 by default)
+      --seed N                chooses the random numbers (1 by default)
+      --durability            also show each plan's chance of losing nothing, as a percentage
+      -h, --help
+
+    """
+  expect run(each("--help", "-h", "--width 8 --help")) == CommandResult { stdout: expected }
 }
