@@ -5,6 +5,7 @@
 import cli
 import io
 import system
+import tasks
 import ./choice { Candidate }
 import ./estimate
 import ./options { InvalidOption, Options }
@@ -81,6 +82,9 @@ fn main() -> u8 {
   claim result > 1 or any compare_plans(_) returned report {
     io.printed() == report.text().bytes and (result == 0) == report.has_safe_plan()
   }
+
+  // Nothing ends the program early, with a code that these claims don't cover.
+  claim tasks.Exit.quit never called
 
   claim result <= 1
     or cli.read<Options> failed _
