@@ -1,7 +1,7 @@
 // scrub-odds --width LIST --parity LIST --target ODDS [options]
 //
 // Exits with 0 if a plan is recommended, 1 if none meets the target, 2 for a bad command line and 3
-// if the report couldn't be written.
+// if the report or the help couldn't be written.
 import cli
 import io
 import system
@@ -76,12 +76,29 @@ fn complain(exit_code: u8, message: Str) -> u8 {
   io.report(exit_code, "scrub-odds: {system.unquoted_line(message)}")
 }
 
+fn help_text(request: cli.Error) -> Text {
+  request.help.map(line => "{line.unquoted()}\n").join("")
+}
+
+fn print_help(request: cli.Error) -> u8 {
+  io.with_stdout(add => add(help_text(request))) catch e {
+    return complain(3, "the help is incomplete: {e.text()}")
+  }
+
+  0
+}
+
 fn main() -> u8 {
   // A script can trust the exit code. It's 0 or 1 only if the whole report was printed, and then
-  // it's 0 exactly when a plan in that report meets the target. `--help` quits inside `cli.read`.
-  claim result > 1 or any compare_plans(_) returned report {
-    io.printed() == report.text().bytes and (result == 0) == report.has_safe_plan()
-  }
+  // it's 0 exactly when a plan in that report meets the target. The one other way to 0 is to ask
+  // for the help, and have all of it printed.
+  claim result > 1
+    or any compare_plans(_) returned report {
+      io.printed() == report.text().bytes and (result == 0) == report.has_safe_plan()
+    }
+    or any cli.read<Options>(_, _, _, _, _) failed request {
+      request.reason is :help and io.printed() == help_text(request).bytes and result == 0
+    }
 
   // Nothing ends the program early, with a code that these claims don't cover.
   claim tasks.Exit.quit never called
@@ -94,7 +111,10 @@ fn main() -> u8 {
     any cli.read<Options>(_, _, _, _, _) returned options { identical(compared, options) }
   }
 
-  options = cli.read<Options>("scrub-odds", reject_repeats: true) catch e { return cli.report(e) }
+  options = cli.read<Options>("scrub-odds", reject_repeats: true, prints_help: false) catch e {
+    return if e.reason is :help { print_help(e) } else { cli.report(e) }
+  }
+
   report = compare_plans(options) catch e {
     return match e {
       InvalidOption(invalid) => complain(2, invalid.message)
