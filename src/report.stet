@@ -168,12 +168,25 @@ fn Report.durability_line(self) -> Text {
 }
 
 fn Report.warnings(self) -> Text {
+  // Each is there exactly when its rule holds of the plan that was picked.
+  claim if choice.recommend(@candidates, @options.target) is some(at) {
+    fleet = @candidates[at].fleet
+    result.contains(shelf_warning) == fleet.has_fatal_shelf()
+      and result.contains(rebuild_warning) == fleet.plan.relies_on_rebuilds(@options.site())
+      and result.contains(scrub_warning) == fleet.plan.scrubs_outpace_rebuilds(@options.site())
+  } else {
+    result == ""
+  }
+
   at = @recommended() else return ""
   fleet = @candidates[at].fleet
   var text = ""
   if fleet.has_fatal_shelf() { text.add(shelf_warning) }
   if fleet.plan.relies_on_rebuilds(@options.site()) { text.add(rebuild_warning) }
   if fleet.plan.scrubs_outpace_rebuilds(@options.site()) { text.add(scrub_warning) }
+  prove text.contains(shelf_warning) == fleet.has_fatal_shelf()
+  prove text.contains(rebuild_warning) == fleet.plan.relies_on_rebuilds(@options.site())
+  prove text.contains(scrub_warning) == fleet.plan.scrubs_outpace_rebuilds(@options.site())
   text
 }
 
