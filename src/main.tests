@@ -1,5 +1,6 @@
 // These tests run the real main on a simulated machine.
 import server/scenarios { CommandResult, run_command, start_command }
+import ./end_to_end/reading { cause_table, leading_cause, plan_row }
 import ./estimate { Estimate }
 import ./helpers { odds_of }
 import ./model { Model }
@@ -12,22 +13,6 @@ fn run(arguments: Str) -> CommandResult {
   var result = CommandResult {}
   with_tool(() => { result = run_command(arguments) })
   result
-}
-
-// The cells of the table's row for this plan.
-fn row(report: Str, plan: Int) -> List<Text> {
-  line = report.lines().first_where(line => line.trim().starts_with("{plan}  "))
-    else panic("there's no row for plan {plan}")
-  line.split_text("  ").filter(cell => not cell.is_blank()).map(cell => "{cell.trim()}")
-}
-
-fn causes(report: Str) -> Str {
-  (_, some(after)) = report.cut_text("leading causes") else panic("no causes are listed")
-  after
-}
-
-fn number(cell: Str) -> F64 {
-  cell.replace(",", "").to_float() else panic("{cell} isn't a number")
 }
 
 test "a whole report" with scenarios {
@@ -67,19 +52,19 @@ test "a whole report" with scenarios {
 // With no parity, any fault is a loss. Eight drives expect 8 * (0.01 + 0.02) * 2 of them.
 test "the printed range holds an exact answer" with scenarios {
   drives = "--data-tb 8 --drive-tb 1 --failure-percent 1 --damage-rate 0.02 --years 2"
-  cells = row(run("--width {each(1, 4, 8)} --parity 0 --target 0.5 {drives}").stdout, 1)
+  row = plan_row(run("--width {each(1, 4, 8)} --parity 0 --target 0.5 {drives}").stdout, 1)
   exact = 1.0 - (-0.48).exp()
-  expect exact - 0.01 < number(cells[9]) <= exact <= number(cells[10]) < exact + 0.01
+  expect exact - 0.01 < row.number("low") <= exact <= row.number("high") < exact + 0.01
 }
 
 test "the recommendation turns on the printed upper end, and not on the estimate" with scenarios {
   plan = "--width 10 --parity 2 --scrub-days never --trials 300"
-  [.., estimate, _, high, _] = row(run("{plan} --target 1").stdout, 1) else panic("a short row")
-  expect number(estimate) < number(high)
+  row = plan_row(run("{plan} --target 1").stdout, 1)
+  expect row.number("estimate") < row.number("high")
 
-  met = run("{plan} --target {high}")
+  met = run("{plan} --target {row.cell("high")}")
   expect met.exit_code == 0 and met.stdout.contains("Recommended: plan 1")
-  for target in [number(estimate), number(high) * 0.99999] {
+  for target in [row.number("estimate"), row.number("high") * 0.99999] {
     unmet = run("{plan} --target {target}")
     expect unmet.exit_code == 1 and not unmet.stdout.contains("Recommended")
     expect unmet.stdout.ends_with(
@@ -92,7 +77,7 @@ test "the recommendation turns on the printed upper end, and not on the estimate
 test "more trials aren't suggested when no number of them would do" with scenarios {
   plan = "--width 8 --parity 0 --data-tb 128 --failure-percent 1.001e-9 --damage-rate 0"
   result = run("{plan} --scrub-days never --trials 10000 --target {each("4e-10", "4.009e-10")}")
-  expect row(result.stdout, 1)[9..].join(" ") == "4.00e-10 4.01e-10 unsure"
+  expect plan_row(result.stdout, 1).cells_from("low").join(" ") == "4.00e-10 4.01e-10 unsure"
   expect result.exit_code == 1 and not result.stdout.contains("More --trials")
 }
 
@@ -102,31 +87,32 @@ test "the verdicts, the pick, the hints and the exit code all follow from the ta
   target = each(1.0, 1.4e-4, 5e-6, 2e-9, 1.6e-10, 1.4e-13, 1.3e-13, 1e-40)
   plans = "--width 6,10,20 --parity 1,2,3,4 --scrub-days 7,30,never"
   result = run("{plans} --trials 100 --target {target}")
-  rows = List.filled_by(36, at => row(result.stdout, at + 1))
-  for cells in rows {
-    (low, high) = (number(cells[9]), number(cells[10]))
-    expect cells[11]
+  rows = List.filled_by(36, at => plan_row(result.stdout, at + 1))
+  for row in rows {
+    (low, high) = (row.number("low"), row.number("high"))
+    expect row.cell("target")
       == if high <= target { "meets" } else if low > target { "misses" } else { "unsure" }
   }
 
-  expect rows.map(cells => number(cells[7])).is_sorted()
+  expect rows.map(row => row.number("cost/year")).is_sorted()
   pick = rows
-    .filter(cells => cells[11] == "meets")
-    .min_by(cells => (number(cells[7]), number(cells[10])))
+    .filter(row => row.cell("target") == "meets")
+    .min_by(row => (row.number("cost/year"), row.number("high")))
   expect result.exit_code == if pick is none { 1 } else { 0 }
-  if pick is some(cells) {
-    expect result.stdout.contains("\nRecommended: plan {cells[0]}, ")
+  if pick is some(row) {
+    expect result.stdout.contains("\nRecommended: plan {row.cell("plan")}, ")
     expect result.stdout.contains(
-      "costs {cells[7]} a year, and its odds of a loss are at most {cells[10]}."
+      "costs {row.cell("cost/year")} a year, and its odds of a loss are at most {row.cell("high")}."
     )
   } else {
     expect not result.stdout.contains("Recommended")
   }
 
-  for cells in rows {
-    is_cheaper = if pick is some(picked) { number(cells[7]) < number(picked[7]) } else { true }
-    expect result.stdout.contains("Plan {cells[0]} may meet")
-      == (is_cheaper and cells[11] == "unsure" and number(cells[9]) < target)
+  cost_to_beat = if pick is some(row) { row.number("cost/year") } else { F64.infinity() }
+  for row in rows {
+    is_cheaper = row.number("cost/year") < cost_to_beat
+    expect result.stdout.contains("Plan {row.cell("plan")} may meet")
+      == (is_cheaper and row.cell("target") == "unsure" and row.number("low") < target)
   }
 }
 
@@ -144,33 +130,35 @@ test "a target that's too small for a float isn't loosened" with scenarios {
 test "seeing no losses isn't reported as zero risk" with scenarios {
   result =
     run("--width 40 --parity 30 --rebuild-speed 0.01 --damage-rate 0 --trials 1 --target 1e-30")
-  [.., estimate, low, high, verdict] = row(result.stdout, 1) else panic("a short row")
-  expect estimate == "none seen" and low == "unknown" and number(high) > 1e-30
-  expect verdict == "unsure" and result.exit_code == 1
+  row = plan_row(result.stdout, 1)
+  expect row.cell("estimate") == "none seen" and row.cell("low") == "unknown"
+  expect row.number("high") > 1e-30
+  expect row.cell("target") == "unsure" and result.exit_code == 1
   expect result.stdout.contains("no loss was seen, but there is still a risk")
 }
 
-fn leading_cause(options: Str) -> Text {
-  row(causes(run("--width 8 --target 1 --trials 2000 {options}").stdout), 1)[3]
+fn main_cause(options: Str) -> Text {
+  report = run("--width 8 --target 1 --trials 2000 {options}").stdout
+  leading_cause(report, 1).cell("leading causes")
 }
 
 test "the leading cause follows the rates" with scenarios {
-  expect leading_cause("--parity 2 --damage-rate 0") == "2 drives down, then a drive fails"
-  expect leading_cause("--parity 1") == "hidden damage in 1 piece, then a drive fails"
-  expect leading_cause("--parity 1 --scrub-days 0.1") == "1 drive down, then a piece is damaged"
-  expect leading_cause("--parity 0") == "a piece is damaged"
+  expect main_cause("--parity 2 --damage-rate 0") == "2 drives down, then a drive fails"
+  expect main_cause("--parity 1") == "hidden damage in 1 piece, then a drive fails"
+  expect main_cause("--parity 1 --scrub-days 0.1") == "1 drive down, then a piece is damaged"
+  expect main_cause("--parity 0") == "a piece is damaged"
 
   // Damage piles up in one stripe only if there are few stripes.
-  expect leading_cause("--parity 2 --piece-kb 16000000000")
+  expect main_cause("--parity 2 --piece-kb 16000000000")
     == "hidden damage in 2 pieces, then a piece is damaged"
 }
 
 test "more plans widen each range, and leave its estimate alone" with scenarios {
   plan = "--width 10 --parity 2 --scrub-days never --trials 300 --target 1"
-  alone = row(run(plan).stdout, 1)
-  among = row(run("{plan} --rebuild-speed 100,200,300,400").stdout, 1)
-  expect among[..9] == alone[..9]
-  expect number(among[9]) < number(alone[9]) and number(among[10]) > number(alone[10])
+  alone = plan_row(run(plan).stdout, 1)
+  among = plan_row(run("{plan} --rebuild-speed 100,200,300,400").stdout, 1)
+  expect among.cells_before("low") == alone.cells_before("low")
+  expect among.number("low") < alone.number("low") and among.number("high") > alone.number("high")
 }
 
 // Faults are so rare here that every forced trial counts. The odds are 8 * 1e-11 * 5 for any speed.
@@ -188,14 +176,16 @@ test "a range is as wide as the confidence and the number of plans call for" wit
 
   miss_chance_at_each_end = (1.0 - confidence / 100.0) / F64(2 * plans)
   low = 4e-10 * miss_chance_at_each_end.pow(0.1)
-  for plan in 1..=plans { expect 0.99 * low < number(row(report, plan)[9]) <= low }
+  for plan in 1..=plans {
+    expect 0.99 * low < plan_row(report, plan).number("low") <= low
+  }
 }
 
 test "every trial that's asked for is run" with scenarios {
   trials = each(7, 250_001)
   report = run("{every_trial_counts} --trials {trials} --target 1").stdout
   expect report.contains("Trials per plan: {trials.with_commas()}.")
-  expect row(causes(report), 1)[1] == trials.with_commas()
+  expect leading_cause(report, 1).cell("losses") == trials.with_commas()
 }
 
 test "each seed gives its own trials, and the same ones every time" with scenarios {
@@ -204,7 +194,7 @@ test "each seed gives its own trials, and the same ones every time" with scenari
     command = "--width 10 --parity 1,2 --scrub-days 30,never --target 1 --trials 2000 --seed {seed}"
     report = run(command).stdout
     expect report.contains("Seed: {seed}.") and run(command).stdout == report
-    seen.add(causes(report))
+    seen.add(cause_table(report))
   }
 
   expect seen.size == 6
@@ -241,8 +231,7 @@ test "a large fleet of wide groups gets the odds that its options describe" with
   drives = "--data-tb 5000 --drive-tb 4 --piece-kb 100 --failure-percent 0.02 --damage-rate 0.003"
   repairs = "--rebuild-speed 0.01 --scrub-days never --years 12"
   sampling = "--trials 20000 --confidence 99.9 --seed 5"
-  cells =
-    row(run("--width {width} --parity {parity} --target 1 {drives} {repairs} {sampling}").stdout, 1)
+  result = run("--width {width} --parity {parity} --target 1 {drives} {repairs} {sampling}")
   model = Model {
     width,
     parity,
@@ -255,8 +244,9 @@ test "a large fleet of wide groups gets the odds that its options describe" with
   }
 
   exact = reference.at_least_once(reference.odds_without_repairs(model), groups)
-  expect cells[6] == (groups * width).with_commas()
-  expect 0.5 * exact < number(cells[9]) <= exact <= number(cells[10]) < 2.0 * exact
+  row = plan_row(result.stdout, 1)
+  expect row.cell("drives") == (groups * width).with_commas()
+  expect 0.5 * exact < row.number("low") <= exact <= row.number("high") < 2.0 * exact
 }
 
 test "a bad command line exits with 2, and prints no report" with scenarios {
@@ -487,9 +477,9 @@ test "rare losses with shelves get the odds that were worked out by hand" with s
   shelves = "--per-shelf 1,2,3,4 --shelf-percent 0.1 --shelf-cost 0"
   report = run("--width 20 --parity {parity} {shelves} --target 1").stdout
   for at, expected in odds {
-    [_, _, _, per_shelf, .., low, high, _] = row(report, at + 1) else panic("a short row")
-    expect per_shelf == "{at + 1}"
-    expect 0.98 * expected < number(low) and number(high) < 1.02 * expected
+    row = plan_row(report, at + 1)
+    expect row.cell("per shelf") == "{at + 1}"
+    expect 0.98 * expected < row.number("low") and row.number("high") < 1.02 * expected
   }
 }
 
@@ -500,8 +490,11 @@ test "at a shelf rate of 0, a seed gives exactly the losses that it gives withou
     "--width 10 --parity 0,1,3 --scrub-days 30,never --trials 3000 --seed {each(1, 9)} --target 1"
   shelves = "--per-shelf {each(1, 4, 256)} --shelf-percent 0 --shelf-cost 0"
   (plain, shelved) = (run(plans).stdout, run("{plans} {shelves}").stdout)
-  expect causes(shelved).cut_text("Recommended").0 == causes(plain).cut_text("Recommended").0
-  for plan in 1..=6 { expect row(shelved, plan)[10..] == row(plain, plan)[8..] }
+  expect cause_table(shelved) == cause_table(plain)
+  for plan in 1..=6 {
+    expect plan_row(shelved, plan).cells_from("estimate")
+      == plan_row(plain, plan).cells_from("estimate")
+  }
 }
 
 test "the ends of the shelves' ranges give odds or a refusal, and never a panic" {
@@ -708,7 +701,7 @@ test "--help lists --durability" with scenarios {
 test "a durability of 100% is never shown, however small the odds are" with scenarios {
   layout = each("--width 20 --parity 5", "--width 256 --parity 255")
   report = run("{layout} --trials 100 --target 1e-12 --durability").stdout
-  expect row(report, 1)[11] == "99.999999999%"
+  expect plan_row(report, 1).cell("durability") == "99.999999999%"
   expect report.ends_with("By that figure, its durability over 5 years is 99.999999999%.\n")
 }
 
