@@ -9,7 +9,7 @@ import ./reference
 
 fn with_tool(scene: fn()) { scenarios.run(main, autostart: false, scene) }
 
-fn run(arguments: Str) -> CommandResult {
+pub fn run(arguments: Str) -> CommandResult {
   var result = CommandResult {}
   with_tool(() => { result = run_command(arguments) })
   result
@@ -528,250 +528,6 @@ test "the ends of the shelves' ranges give odds or a refusal, and never a panic"
   }
 }
 
-test "durability gets a column, and a line after the cost" with scenarios {
-  expected = """
-    Odds of losing any of 1000 TB within 5 years, against a target of 1.00e-6.
-    A drive holds 16 TB in pieces of 256 KB. Hidden damage spoils 0.1 pieces a year on each.
-    Trials per plan: 100,000. Seed: 1. Confidence that all ranges hold: 95%.
-
-    plan  width  parity  fail %  MB/s  scrub days  drives  cost/year  estimate      low     high     durability  target
-       1     10       2     1.5   100          30      80   5,115.84   1.40e-4  1.39e-4  1.41e-4  99.985900000%  misses
-       2     20       2     1.5   100          30      80   5,115.84   6.46e-4  6.43e-4  6.48e-4  99.935200000%  misses
-       3     20       3     1.5   100          30      80   5,115.84   4.10e-7  4.08e-7  4.11e-7  99.999958900%  meets
-       4     10       3     1.5   100          30      90   5,755.32   4.12e-8  4.11e-8  4.13e-8  99.999995870%  meets
-
-    plan  losses  share  leading causes
-       1  90,380  93.3%  1 drive down and hidden damage in 1 piece, then a drive fails
-           5,628   5.8%  2 drives down, then a piece is damaged
-       2  87,852  93.6%  1 drive down and hidden damage in 1 piece, then a drive fails
-           5,255   5.6%  2 drives down, then a piece is damaged
-       3  89,994  95.5%  2 drives down and hidden damage in 1 piece, then a drive fails
-           3,712   3.9%  3 drives down, then a piece is damaged
-       4  92,882  95.5%  2 drives down and hidden damage in 1 piece, then a drive fails
-           3,820   3.9%  3 drives down, then a piece is damaged
-
-    Recommended: plan 3, 17 data + 3 parity on 1.5% drives, rebuilt at 100 MB/s and scrubbed every 30 days.
-    It costs 5,115.84 a year, and its odds of a loss are at most 4.11e-7.
-    By that figure, its durability over 5 years is 99.999958900%.
-
-    """
-  expect run("--width 10,20 --parity 2,3 --target 1e-6 --durability")
-    == CommandResult { stdout: expected }
-}
-
-test "a durability is rounded down, even where the figure above is nearer" with scenarios {
-  expected = """
-    Odds of losing any of 1000 TB within 5 years, against a target of 1.00e-10.
-    A drive holds 16 TB in pieces of 256 KB. Hidden damage spoils 0.1 pieces a year on each.
-    Trials per plan: 300,000. Seed: 1. Confidence that all ranges hold: 95%.
-
-    plan  width  parity  fail %  MB/s  scrub days  drives  cost/year  estimate       low      high     durability  target
-       1     20       4     1.5   100          30      80   5,115.84  1.65e-10  1.64e-10  1.65e-10  99.999999983%  misses
-       2     12       4     1.5   100          30      96   6,139.01  1.73e-11  1.72e-11  1.73e-11  99.999999998%  meets
-       3     16       4     1.5   100          30      96   6,139.01  7.05e-11  7.03e-11  7.06e-11  99.999999992%  meets
-       4     14       4     1.5   100          30      98   6,266.90  3.79e-11  3.78e-11  3.80e-11  99.999999996%  meets
-
-    plan   losses  share  leading causes
-       1  273,740  96.6%  3 drives down and hidden damage in 1 piece, then a drive fails
-            8,351   2.9%  4 drives down, then a piece is damaged
-       2  280,674  96.6%  3 drives down and hidden damage in 1 piece, then a drive fails
-            8,676   3.0%  4 drives down, then a piece is damaged
-       3  277,197  96.6%  3 drives down and hidden damage in 1 piece, then a drive fails
-            8,411   2.9%  4 drives down, then a piece is damaged
-       4  278,811  96.6%  3 drives down and hidden damage in 1 piece, then a drive fails
-            8,708   3.0%  4 drives down, then a piece is damaged
-
-    Recommended: plan 2, 8 data + 4 parity on 1.5% drives, rebuilt at 100 MB/s and scrubbed every 30 days.
-    It costs 6,139.01 a year, and its odds of a loss are at most 1.73e-11.
-    By that figure, its durability over 5 years is 99.999999998%.
-
-    """
-  expect run("--durability --width 12,14,16,20 --parity 4 --trials 300000 --target 1e-10")
-    == CommandResult { stdout: expected }
-}
-
-test "with shelves, the durability comes before the warning" with scenarios {
-  expected = """
-    Odds of losing any of 1000 TB within 1 year, against a target of 1.00e-3.
-    A drive holds 16 TB in pieces of 256 KB. Hidden damage spoils 0.1 pieces a year on each.
-    Shelves fail at 0.001% a year, with all of their drives.
-    Trials per plan: 100,000. Seed: 1. Confidence that all ranges hold: 95%.
-
-    plan  width  parity  per shelf  fail %  MB/s  scrub days  drives  shelves  cost/year  estimate      low     high     durability  target
-       1      6       2          6     1.5   100          30      96       16   6,339.01   1.69e-4  1.68e-4  1.70e-4  99.983000000%  meets
-       2      6       2          2     1.5   100          30      96       48   6,739.01   1.83e-5  1.82e-5  1.84e-5  99.998160000%  meets
-
-    plan  losses  share  leading causes
-       1  88,161  94.4%  a shelf fails
-           4,805   5.1%  1 drive down and hidden damage in 1 piece, then a drive fails
-       2  43,675  47.9%  1 drive down and hidden damage in 1 piece, then a drive fails
-          38,418  42.1%  hidden damage in 1 piece, then a shelf fails
-           4,648   5.1%  2 drives down after a shelf failure, then a piece is damaged
-
-    Recommended: plan 1, 4 data + 2 parity on 1.5% drives, at most 6 to a shelf, rebuilt at 100 MB/s and scrubbed every 30 days.
-    It costs 6,339.01 a year, and its odds of a loss are at most 1.70e-4.
-    By that figure, its durability over 1 year is 99.983000000%.
-    Under this plan, one shelf failure alone can lose data.
-
-    """
-  plans = "--width 6 --parity 2 --per-shelf 2,6 --shelf-percent 0.001 --shelf-cost 12.5"
-  expect run("{plans} --years 1 --durability --target 1e-3") == CommandResult { stdout: expected }
-}
-
-test "plans that miss have a durability, but no line follows" with scenarios {
-  expected = """
-    Odds of losing any of 1000 TB within 5 years, against a target of 1.00e-6.
-    A drive holds 16 TB in pieces of 256 KB. Hidden damage spoils 0.1 pieces a year on each.
-    Trials per plan: 100,000. Seed: 1. Confidence that all ranges hold: 95%.
-
-    plan  width  parity  fail %  MB/s  scrub days  drives  cost/year  estimate      low     high     durability  target
-       1     10       0       8   100          30      70   4,476.36    1.00e0  9.99e-1   1.00e0   0.000000000%  misses
-       2     10       1       8   100          30      70   4,476.36   7.00e-1  6.98e-1  7.02e-1  29.800000000%  misses
-
-    plan  losses  share  leading causes
-       1  55,733  55.7%  a piece is damaged
-          44,258  44.3%  a drive fails
-       2  71,421  81.8%  hidden damage in 1 piece, then a drive fails
-           8,779  10.1%  1 drive down, then a piece is damaged
-           7,114   8.1%  1 drive down, then a drive fails
-
-    No plan is recommended, since none has an upper end that meets the target.
-
-    """
-  expect run("--width 10 --parity 0,1 --failure-percent 8 --target 1e-6 --durability")
-    == CommandResult { exit_code: 1, stdout: expected }
-}
-
-test "a plan with no losses has a durability, and the line comes before the hints" with scenarios {
-  expected = """
-    Odds of losing any of 1100 TB within 5 years, against a target of 1.00e-2.
-    A drive holds 16 TB in pieces of 256 KB. Hidden damage spoils 0.1 pieces a year on each.
-    Trials per plan: 1. Seed: 2. Confidence that all ranges hold: 95%.
-
-    plan  width  parity  fail %  MB/s  scrub days  drives  cost/year   estimate      low     high     durability  target
-       1     20       2     1.5   100       never      80   4,960.00  none seen  unknown  3.81e-2  96.190000000%  unsure
-       2     10       2     1.5   100       never      90   5,580.00    9.21e-3  1.15e-4  9.22e-3  99.078000000%  meets
-
-    plan  losses   share  leading causes
-       1       0          no loss was seen, but there is still a risk
-       2       1  100.0%  1 drive down and hidden damage in 1 piece, then a drive fails
-
-    Recommended: plan 2, 8 data + 2 parity on 1.5% drives, rebuilt at 100 MB/s and never scrubbed.
-    It costs 5,580.00 a year, and its odds of a loss are at most 9.22e-3.
-    By that figure, its durability over 5 years is 99.078000000%.
-    This plan relies on rebuilds to repair hidden damage. If yours don't, its risk is higher.
-    Plan 1 may meet the target. More --trials would narrow its range.
-
-    """
-  plans = "--width 10,20 --parity 2 --scrub-days never --drive-tb 16 --data-tb 1100"
-  expect run("{plans} --trials 1 --seed 2 --target 1e-2 --durability")
-    == CommandResult { stdout: expected }
-}
-
-test "durability is left out unless it's asked for" with scenarios {
-  expected = """
-    Odds of losing any of 1000 TB within 5 years, against a target of 1.00e-6.
-    A drive holds 16 TB in pieces of 256 KB. Hidden damage spoils 0.1 pieces a year on each.
-    Trials per plan: 100,000. Seed: 1. Confidence that all ranges hold: 95%.
-
-    plan  width  parity  fail %  MB/s  scrub days  drives  cost/year  estimate      low     high  target
-       1     20       3     1.5   100          30      80   5,115.84   4.10e-7  4.08e-7  4.11e-7  meets
-
-    plan  losses  share  leading causes
-       1  89,994  95.5%  2 drives down and hidden damage in 1 piece, then a drive fails
-           3,712   3.9%  3 drives down, then a piece is damaged
-
-    Recommended: plan 1, 17 data + 3 parity on 1.5% drives, rebuilt at 100 MB/s and scrubbed every 30 days.
-    It costs 5,115.84 a year, and its odds of a loss are at most 4.11e-7.
-
-    """
-  expect run("--width 20 --parity 3 --target 1e-6") == CommandResult { stdout: expected }
-}
-
-test "--durability takes no value" with scenarios {
-  option = each("--durability 11", "--durability=11")
-  result = run("--width 20 --parity 3 --target 1e-6 {option}")
-  expect result.exit_code == 2 and result.stdout == ""
-}
-
-test "--help lists --durability" with scenarios {
-  expect run("--help").stdout.contains("\n  --durability  ")
-}
-
-test "a durability of 100% is never shown, however small the odds are" with scenarios {
-  layout = each("--width 20 --parity 5", "--width 256 --parity 255")
-  report = run("{layout} --trials 100 --target 1e-12 --durability").stdout
-  expect plan_row(report, 1).cell("durability") == "99.999999999%"
-  expect report.ends_with("By that figure, its durability over 5 years is 99.999999999%.\n")
-}
-
-// The report's lines, less the line on durability and the table's last cell before `target`.
-fn without_durability(report: Str) -> List<Text> {
-  report.lines().filter(line => not line.starts_with("By that figure")).map(line => {
-    (figures, last) = line.cut_last(' ')
-    if last is some(verdict) and ["target", "meets", "unsure", "misses"].has(verdict) {
-      "{figures.trim_end().cut_last(' ').0.trim_end()}  {verdict}"
-    } else {
-      "{line}"
-    }
-  })
-}
-
-test "asking for durability changes nothing else" with scenarios {
-  shelves = each("", " --per-shelf 1,4 --shelf-percent 0.1 --shelf-cost 50")
-  plans = "--width 6,20 --parity 0,2,6 --scrub-days 30,never{shelves}"
-  command = "{plans} --trials {each(1, 100)} --target {each(1.0, 1e-2, 1e-12, 1e-40)}"
-  (plain, asked) = (run(command), run("{command} --durability"))
-  expect asked.exit_code == plain.exit_code and asked.stderr == ""
-  expect without_durability(asked.stdout).join("\n") == plain.stdout.trim_end()
-}
-
-test "a plan that misses eleven nines isn't shown with them" with scenarios {
-  expected = """
-    Odds of losing any of 600 TB within 5 years, against a target of 1.00e-11.
-    A drive holds 16 TB in pieces of 256 KB. Hidden damage spoils 0.1 pieces a year on each.
-    Trials per plan: 100,000. Seed: 1. Confidence that all ranges hold: 95%.
-
-    plan  width  parity  fail %  MB/s  scrub days  drives  cost/year  estimate       low      high     durability  target
-       1     12       4     1.5   100          30      60   3,836.88  1.08e-11  1.07e-11  1.09e-11  99.999999998%  misses
-
-    plan  losses  share  leading causes
-       1  93,607  96.6%  3 drives down and hidden damage in 1 piece, then a drive fails
-           2,879   3.0%  4 drives down, then a piece is damaged
-
-    No plan is recommended, since none has an upper end that meets the target.
-
-    """
-  expect run("--width 12 --parity 4 --data-tb 600 --target 1e-11 --durability")
-    == CommandResult { exit_code: 1, stdout: expected }
-}
-
-test "the pick's durability is rounded down, and a far safer plan's stays below 100%"
-    with scenarios {
-  expected = """
-    Odds of losing any of 1000 TB within 5 years, against a target of 1.00e-10.
-    A drive holds 16 TB in pieces of 256 KB. Hidden damage spoils 0.1 pieces a year on each.
-    Trials per plan: 100,000. Seed: 1. Confidence that all ranges hold: 95%.
-
-    plan  width  parity  fail %  MB/s  scrub days  drives  cost/year  estimate       low      high     durability  target
-       1     16       4     1.5   100          30      96   6,139.01  7.05e-11  7.03e-11  7.07e-11  99.999999992%  meets
-       2     16       6     1.5   100          30     112   7,162.18  2.60e-18  2.59e-18  2.61e-18  99.999999999%  meets
-
-    plan  losses  share  leading causes
-       1  92,330  96.6%  3 drives down and hidden damage in 1 piece, then a drive fails
-           2,862   3.0%  4 drives down, then a piece is damaged
-       2  93,978  97.7%  5 drives down and hidden damage in 1 piece, then a drive fails
-           1,979   2.1%  6 drives down, then a piece is damaged
-
-    Recommended: plan 1, 12 data + 4 parity on 1.5% drives, rebuilt at 100 MB/s and scrubbed every 30 days.
-    It costs 6,139.01 a year, and its odds of a loss are at most 7.07e-11.
-    By that figure, its durability over 5 years is 99.999999992%.
-
-    """
-  expect run("--width 16 --parity 4,6 --target 1e-10 --durability")
-    == CommandResult { stdout: expected }
-}
-
 test "a pick that's never scrubbed is said to rely on rebuilds" with scenarios {
   expected = """
     Odds of losing any of 1000 TB within 5 years, against a target of 2.00e-2.
@@ -916,11 +672,6 @@ test "every option that takes a value is refused if it's repeated, even with the
     expect run("{command} {name} 1") == refused_as_repeated(name)
     expect run("{name}=1 {command}") == refused_as_repeated(name)
   }
-}
-
-test "--durability may be repeated, since it has no value to drop" with scenarios {
-  command = "--width 20 --parity 3 --target 1e-6 --trials 100 --durability"
-  expect run("{command} --durability") == CommandResult { stdout: run(command).stdout }
 }
 
 test "the whole help" with scenarios {
