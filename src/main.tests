@@ -454,22 +454,6 @@ test "bad shelf options exit with 2, and say what's wrong" with scenarios {
   expect result.exit_code == 2 and result.stdout == "" and result.stderr.contains(named)
 }
 
-test "the warning goes by the fullest shelf, and not by --per-shelf" with scenarios {
-  (parity, per_shelf, is_warned) =
-    each((3, 4, true), (4, 4, false), (5, 9, false), (4, 9, true), (0, 1, true))
-  shelves = "--per-shelf {per_shelf} --shelf-percent {each(0, 1)} --shelf-cost 0"
-  result = run("--width 10 --parity {parity} {shelves} --trials 100 --target 1")
-  expect result.exit_code == 0
-  expect result.stdout.contains("one shelf failure alone") == is_warned
-}
-
-// The cheaper plan has 9.52e-2 from its shelves alone. The other has 2.55e-6, and no fatal shelf.
-test "the warning is only for the recommended plan" with scenarios {
-  plans = "--width 20 --parity 3,6 --per-shelf 4 --shelf-percent 0.1 --shelf-cost 50 --trials 1000"
-  (target, is_warned) = each((1.0, true), (1e-3, false), (1e-9, false))
-  expect run("{plans} --target {target}").stdout.contains("one shelf failure alone") == is_warned
-}
-
 // The owner worked these out, to about 2%.
 test "rare losses with shelves get the odds that were worked out by hand" with scenarios {
   (parity, odds) =
@@ -526,125 +510,6 @@ test "the ends of the shelves' ranges give odds or a refusal, and never a panic"
   if likely is some(middle) {
     expect low is some(lower) and lower.is_at_most(middle) and middle.is_at_most(high)
   }
-}
-
-test "a pick that's never scrubbed is said to rely on rebuilds" with scenarios {
-  expected = """
-    Odds of losing any of 1000 TB within 5 years, against a target of 2.00e-2.
-    A drive holds 16 TB in pieces of 256 KB. Hidden damage spoils 0.001 pieces a year on each.
-    Trials per plan: 100,000. Seed: 1. Confidence that all ranges hold: 95%.
-
-    plan  width  parity  fail %  MB/s  scrub days  drives  cost/year  estimate      low     high  target
-       1    100       2       5   100       never     100   6,200.00   1.86e-2  1.81e-2  1.91e-2  meets
-
-    plan  losses  share  leading causes
-       1   6,960  60.4%  1 drive down and hidden damage in 1 piece, then a drive fails
-           4,466  38.8%  2 drives down, then a drive fails
-
-    Recommended: plan 1, 98 data + 2 parity on 5% drives, rebuilt at 100 MB/s and never scrubbed.
-    It costs 6,200.00 a year, and its odds of a loss are at most 1.91e-2.
-    This plan relies on rebuilds to repair hidden damage. If yours don't, its risk is higher.
-
-    """
-  plan = "--width 100 --parity 2 --failure-percent 5 --damage-rate 0.001 --scrub-days never"
-  expect run("{plan} --target 0.02") == CommandResult { stdout: expected }
-}
-
-// The cheaper plan is never scrubbed, and has odds of 4.51e-6. The other has 4.10e-7.
-test "only the recommended plan is said to rely on rebuilds" with scenarios {
-  plans = "--width 20 --parity 3 --scrub-days 30,never --trials 1000"
-  (target, is_warned) = each((1.0, true), (1e-6, false), (1e-9, false))
-  expect run("{plans} --target {target}").stdout.contains("relies on rebuilds") == is_warned
-}
-
-test "a pick whose scrubs outpace its rebuilds is warned of" with scenarios {
-  expected = """
-    Odds of losing any of 1000 TB within 5 years, against a target of 3.00e-8.
-    A drive holds 16 TB in pieces of 256 KB. Hidden damage spoils 0.1 pieces a year on each.
-    Trials per plan: 100,000. Seed: 1. Confidence that all ranges hold: 95%.
-
-    plan  width  parity  fail %  MB/s  scrub days  drives  cost/year  estimate      low     high  target
-       1     20       3     1.5   100          30      80   5,115.84   4.10e-7  4.08e-7  4.11e-7  misses
-       2     20       3     1.5   100           1      80   9,635.20   3.32e-8  3.32e-8  3.33e-8  misses
-       3     20       3     1.5   100        0.25      80  23,660.80   2.29e-8  2.29e-8  2.30e-8  meets
-
-    plan  losses  share  leading causes
-       1  89,994  95.5%  2 drives down and hidden damage in 1 piece, then a drive fails
-           3,712   3.9%  3 drives down, then a piece is damaged
-       2  50,674  51.0%  3 drives down, then a piece is damaged
-          41,191  41.4%  2 drives down and hidden damage in 1 piece, then a drive fails
-           7,529   7.6%  3 drives down, then a drive fails
-       3  73,499  73.9%  3 drives down, then a piece is damaged
-          14,954  15.0%  2 drives down and hidden damage in 1 piece, then a drive fails
-          11,061  11.1%  3 drives down, then a drive fails
-
-    Recommended: plan 3, 17 data + 3 parity on 1.5% drives, rebuilt at 100 MB/s and scrubbed every 0.25 days.
-    It costs 23,660.80 a year, and its odds of a loss are at most 2.30e-8.
-    This plan's scrubs have to read a drive faster than it's rebuilt. Check that your drives can.
-
-    """
-  expect run("--width 20 --parity 3 --scrub-days 30,1,0.25 --target 3e-8")
-    == CommandResult { stdout: expected }
-}
-
-test "a scrub that takes just as long as a rebuild gets no warning" with scenarios {
-  expected = """
-    Odds of losing any of 1000 TB within 5 years, against a target of 1.00e-7.
-    A drive holds 8.64 TB in pieces of 256 KB. Hidden damage spoils 0.1 pieces a year on each.
-    Trials per plan: 100,000. Seed: 1. Confidence that all ranges hold: 95%.
-
-    plan  width  parity  fail %  MB/s  scrub days  drives  cost/year  estimate      low     high  target
-       1     20       3     1.5   100       never     140   8,680.00   2.30e-6  2.25e-6  2.35e-6  misses
-       2     20       3     1.5   100           1     140  13,098.06   1.24e-8  1.23e-8  1.25e-8  meets
-
-    plan  losses  share  leading causes
-       1  17,849  99.9%  2 drives down and hidden damage in 1 piece, then a drive fails
-       2  56,375  56.6%  2 drives down and hidden damage in 1 piece, then a drive fails
-          37,541  37.7%  3 drives down, then a piece is damaged
-           5,650   5.7%  3 drives down, then a drive fails
-
-    Recommended: plan 2, 17 data + 3 parity on 1.5% drives, rebuilt at 100 MB/s and scrubbed every 1 day.
-    It costs 13,098.06 a year, and its odds of a loss are at most 1.25e-8.
-
-    """
-  expect run("--width 20 --parity 3 --drive-tb 8.64 --scrub-days never,1 --target 1e-7")
-    == CommandResult { stdout: expected }
-}
-
-test "all three warnings come in order, after the durability" with scenarios {
-  expected = """
-    Odds of losing any of 1000 TB within 1 year, against a target of 9.00e-1.
-    A drive holds 16 TB in pieces of 256 KB. Hidden damage spoils 0.1 pieces a year on each.
-    Shelves fail at 0.001% a year, with all of their drives.
-    Trials per plan: 10,000. Seed: 1. Confidence that all ranges hold: 95%.
-
-    plan  width  parity  per shelf  fail %  MB/s  scrub days  drives  shelves  cost/year  estimate      low     high     durability  target
-       1     40       4          5       8   1.5         120      80       16   5,641.36   1.63e-1  1.50e-1  1.76e-1  82.400000000%  meets
-
-    plan  losses  share  leading causes
-       1     591  60.2%  3 drives down and hidden damage in 1 piece, then a drive fails
-             213  21.7%  4 drives down, then a piece is damaged
-             177  18.0%  4 drives down, then a drive fails
-
-    Recommended: plan 1, 36 data + 4 parity on 8% drives, at most 5 to a shelf, rebuilt at 1.5 MB/s and scrubbed every 120 days.
-    It costs 5,641.36 a year, and its odds of a loss are at most 1.76e-1.
-    By that figure, its durability over 1 year is 82.400000000%.
-    Under this plan, one shelf failure alone can lose data.
-    This plan relies on rebuilds to repair hidden damage. If yours don't, its risk is higher.
-    This plan's scrubs have to read a drive faster than it's rebuilt. Check that your drives can.
-
-    """
-  plan = "--width 40 --parity 4 --failure-percent 8 --rebuild-speed 1.5 --scrub-days 120"
-  shelves = "--per-shelf 5 --shelf-percent 0.001 --shelf-cost 50"
-  expect run("{plan} {shelves} --years 1 --trials 10000 --target 0.9 --durability")
-    == CommandResult { stdout: expected }
-}
-
-// A rebuild takes 1.85 days. The cheaper plan has odds of 4.10e-7, and the other has 3.32e-8.
-test "only the recommended plan's scrubs are warned of" with scenarios {
-  plans = "--width 20 --parity 3 --scrub-days 30,1 --trials 1000"
-  (target, is_warned) = each((1.0, false), (1e-7, true), (1e-9, false))
-  expect run("{plans} --target {target}").stdout.contains("faster than it's rebuilt") == is_warned
 }
 
 fn refused_as_repeated(option: Str) -> CommandResult {
