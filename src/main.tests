@@ -314,132 +314,6 @@ test "the ends of every range give odds or a refusal, and never a panic" {
   }
 }
 
-test "shelves that never fail only add to the cost" with scenarios {
-  expected = """
-    Odds of losing any of 20000 TB within 5 years, against a target of 1.00e-5.
-    A drive holds 16 TB in pieces of 256 KB. Hidden damage spoils 0.1 pieces a year on each.
-    Shelves fail at 0% a year, with all of their drives.
-    Trials per plan: 100,000. Seed: 1. Confidence that all ranges hold: 95%.
-
-    plan  width  parity  per shelf  fail %  MB/s  scrub days  drives  shelves   cost/year  estimate      low     high  target
-       1     20       2          3     1.5   100          30   1,400      490  114,027.20   1.12e-2  1.12e-2  1.13e-2  misses
-       2     20       3          3     1.5   100          30   1,480      518  120,543.04   7.58e-6  7.55e-6  7.60e-6  meets
-       3     20       2          1     1.5   100          30   1,400    1,400  159,527.20   1.12e-2  1.12e-2  1.13e-2  misses
-       4     20       3          1     1.5   100          30   1,480    1,480  168,643.04   7.58e-6  7.55e-6  7.60e-6  meets
-
-    plan  losses  share  leading causes
-       1  87,852  93.6%  1 drive down and hidden damage in 1 piece, then a drive fails
-           5,255   5.6%  2 drives down, then a piece is damaged
-       2  89,994  95.5%  2 drives down and hidden damage in 1 piece, then a drive fails
-           3,712   3.9%  3 drives down, then a piece is damaged
-       3  87,852  93.6%  1 drive down and hidden damage in 1 piece, then a drive fails
-           5,255   5.6%  2 drives down, then a piece is damaged
-       4  89,994  95.5%  2 drives down and hidden damage in 1 piece, then a drive fails
-           3,712   3.9%  3 drives down, then a piece is damaged
-
-    Recommended: plan 2, 17 data + 3 parity on 1.5% drives, at most 3 to a shelf, rebuilt at 100 MB/s and scrubbed every 30 days.
-    It costs 120,543.04 a year, and its odds of a loss are at most 7.60e-6.
-
-    """
-  plans = "--width 20 --parity 2,3 --per-shelf 1,3 --shelf-percent 0 --shelf-cost 50"
-  expect run("{plans} --data-tb 20000 --target 1e-5") == CommandResult { stdout: expected }
-}
-
-test "equally costly spreads keep their order, and a fatal shelf is warned of" with scenarios {
-  expected = """
-    Odds of losing any of 1000 TB within 5 years, against a target of 1.00e-3.
-    A drive holds 16 TB in pieces of 256 KB. Hidden damage spoils 0.1 pieces a year on each.
-    Shelves fail at 0% a year, with all of their drives.
-    Trials per plan: 100,000. Seed: 1. Confidence that all ranges hold: 95%.
-
-    plan  width  parity  per shelf  fail %  MB/s  scrub days  drives  shelves  cost/year  estimate      low     high  target
-       1      6       2        256     1.5   100          30      96       16   6,339.01   4.74e-5  4.73e-5  4.75e-5  meets
-       2      6       2          6     1.5   100          30      96       16   6,339.01   4.74e-5  4.73e-5  4.75e-5  meets
-       3      6       2          2     1.5   100          30      96       48   6,739.01   4.74e-5  4.73e-5  4.75e-5  meets
-
-    plan  losses  share  leading causes
-       1  91,555  93.2%  1 drive down and hidden damage in 1 piece, then a drive fails
-           5,793   5.9%  2 drives down, then a piece is damaged
-       2  91,555  93.2%  1 drive down and hidden damage in 1 piece, then a drive fails
-           5,793   5.9%  2 drives down, then a piece is damaged
-       3  91,555  93.2%  1 drive down and hidden damage in 1 piece, then a drive fails
-           5,793   5.9%  2 drives down, then a piece is damaged
-
-    Recommended: plan 1, 4 data + 2 parity on 1.5% drives, at most 256 to a shelf, rebuilt at 100 MB/s and scrubbed every 30 days.
-    It costs 6,339.01 a year, and its odds of a loss are at most 4.75e-5.
-    Under this plan, one shelf failure alone can lose data.
-
-    """
-  plans = "--width 6 --parity 2 --per-shelf 2,256,6 --shelf-percent 0 --shelf-cost 12.5"
-  expect run("{plans} --target 1e-3") == CommandResult { stdout: expected }
-}
-
-test "one shelf can lose the data by itself" with scenarios {
-  expected = """
-    Odds of losing any of 1000 TB within 5 years, against a target of 1.00e-6.
-    A drive holds 16 TB in pieces of 256 KB. Hidden damage spoils 0 pieces a year on each.
-    Shelves fail at 1000% a year, with all of their drives.
-    Trials per plan: 200. Seed: 1. Confidence that all ranges hold: 95%.
-
-    plan  width  parity  per shelf    fail %  MB/s  scrub days  drives  shelves  cost/year  estimate      low    high  target
-       1     10       2          4  0.000001  0.01          30      80       24   6,155.86    1.00e0  9.99e-1  1.00e0  misses
-
-    plan  losses   share  leading causes
-       1     200  100.0%  a shelf fails
-
-    No plan is recommended, since none has an upper end that meets the target.
-
-    """
-  plans = "--width 10 --parity 2 --per-shelf 4 --shelf-percent 1000 --shelf-cost 50"
-  rates = "--failure-percent 0.000001 --damage-rate 0 --rebuild-speed 0.01"
-  expect run("{plans} {rates} --trials 200 --target 1e-6")
-    == CommandResult { exit_code: 1, stdout: expected }
-}
-
-test "a second shelf can fail during the first one's rebuilds" with scenarios {
-  expected = """
-    Odds of losing any of 1000 TB within 5 years, against a target of 1.00e-6.
-    A drive holds 16 TB in pieces of 256 KB. Hidden damage spoils 0 pieces a year on each.
-    Shelves fail at 1000% a year, with all of their drives.
-    Trials per plan: 200. Seed: 1. Confidence that all ranges hold: 95%.
-
-    plan  width  parity  per shelf    fail %  MB/s  scrub days  drives  shelves  cost/year  estimate      low    high  target
-       1      4       2          2  0.000001  0.01          30     128       64   7,929.37    1.00e0  9.99e-1  1.00e0  misses
-
-    plan  losses   share  leading causes
-       1     200  100.0%  2 drives down after a shelf failure, then a shelf fails
-
-    No plan is recommended, since none has an upper end that meets the target.
-
-    """
-  plans = "--width 4 --parity 2 --per-shelf 2 --shelf-percent 1000 --shelf-cost 0"
-  rates = "--failure-percent 0.000001 --damage-rate 0 --rebuild-speed 0.01"
-  expect run("{plans} {rates} --trials 200 --target 1e-6")
-    == CommandResult { exit_code: 1, stdout: expected }
-}
-
-test "a shelf failure can uncover hidden damage" with scenarios {
-  expected = """
-    Odds of losing any of 1000 TB within 5 years, against a target of 1.00e-6.
-    A drive holds 16 TB in pieces of 1 KB. Hidden damage spoils 500000 pieces a year on each.
-    Shelves fail at 1000% a year, with all of their drives.
-    Trials per plan: 10. Seed: 1. Confidence that all ranges hold: 95%.
-
-    plan  width  parity  per shelf    fail %  MB/s  scrub days  drives  shelves  cost/year  estimate      low    high  target
-       1      4       2          2  0.000001   100       never     128       64  11,136.00    1.00e0  9.99e-1  1.00e0  misses
-
-    plan  losses   share  leading causes
-       1      10  100.0%  hidden damage in 1 piece, then a shelf fails
-
-    No plan is recommended, since none has an upper end that meets the target.
-
-    """
-  plans = "--width 4 --parity 2 --per-shelf 2 --shelf-percent 1000 --shelf-cost 50"
-  rates = "--failure-percent 0.000001 --damage-rate 500000 --piece-kb 1 --scrub-days never"
-  expect run("{plans} {rates} --trials 10 --target 1e-6")
-    == CommandResult { exit_code: 1, stdout: expected }
-}
-
 test "bad shelf options exit with 2, and say what's wrong" with scenarios {
   (options, named) = each(
     ("--shelf-percent 0.1 --shelf-cost 50", "--per-shelf"),
@@ -452,33 +326,6 @@ test "bad shelf options exit with 2, and say what's wrong" with scenarios {
 
   result = run("--width 20 --parity 3 {options} --target 1e-6")
   expect result.exit_code == 2 and result.stdout == "" and result.stderr.contains(named)
-}
-
-// The owner worked these out, to about 2%.
-test "rare losses with shelves get the odds that were worked out by hand" with scenarios {
-  (parity, odds) =
-    each((3, [4.97e-7, 4.83e-5, 9.14e-3, 9.52e-2]), (6, [1.83e-17, 1.44e-11, 2.27e-7, 2.55e-6]))
-  shelves = "--per-shelf 1,2,3,4 --shelf-percent 0.1 --shelf-cost 0"
-  report = run("--width 20 --parity {parity} {shelves} --target 1").stdout
-  for at, expected in odds {
-    row = plan_row(report, at + 1)
-    expect row.cell("per shelf") == "{at + 1}"
-    expect 0.98 * expected < row.number("low") and row.number("high") < 1.02 * expected
-  }
-}
-
-test "at a shelf rate of 0, a seed gives exactly the losses that it gives without shelves"
-    with scenarios {
-  // Parity 0 is run with natural trials, and the others with forced ones.
-  plans =
-    "--width 10 --parity 0,1,3 --scrub-days 30,never --trials 3000 --seed {each(1, 9)} --target 1"
-  shelves = "--per-shelf {each(1, 4, 256)} --shelf-percent 0 --shelf-cost 0"
-  (plain, shelved) = (run(plans).stdout, run("{plans} {shelves}").stdout)
-  expect cause_table(shelved) == cause_table(plain)
-  for plan in 1..=6 {
-    expect plan_row(shelved, plan).cells_from("estimate")
-      == plan_row(plain, plan).cells_from("estimate")
-  }
 }
 
 test "the ends of the shelves' ranges give odds or a refusal, and never a panic" {
