@@ -2,8 +2,8 @@
 // which has a file for each subject.
 import server/scenarios { CommandResult, run_command, start_command }
 import ./estimate { Estimate }
-import ./helpers { odds_of }
-import ./plan { DriveType, Shelving }
+import ./odds { certain }
+import ./plan { DriveType, Positive, Shelving }
 
 fn with_tool(scene: fn()) { scenarios.run(main, autostart: false, scene) }
 
@@ -56,61 +56,52 @@ test "a reader that goes away ends the tool with 141" with scenarios {
   })
 }
 
-test "the ends of every range give odds or a refusal, and never a panic" {
-  drive = DriveType { failure_percent: each(1e-30, 1.0, 1e30), cost: 1.0 }
-  plan = Plan {
-    width: 256,
-    parity: each(0, 3, 255),
-    drive,
-    rebuild_speed: each(1e-30, 100.0, 1e30),
-    scrub_days: each(some(1e-30), some(1e30), none),
-  }
-
+// Tries the widest stripe with these figures, at the ends of the ranges of parity and years.
+fn expect_odds_or_refusal(
+  failure_percent: F64,
+  rebuild_speed: F64,
+  scrub_days: Positive? = none,
+  shelving: Shelving? = none,
+  damage_rate: F64 = 0.1,
+  confidence: F64 = 95.0,
+) {
+  (parity, years) = (each(0, 3, 255), each(1e-30, 1.0, 1e30))
+  drive = DriveType { failure_percent, cost: 1.0 }
+  plan = Plan { width: 256, parity, drive, rebuild_speed, scrub_days, shelving }
   options = Options {
     width: "",
     parity: "",
-    target: odds_of(1.0),
-    damage_rate: each(0.0, 1e-30, 1e30),
-    years: each(1e-30, 1.0, 1e30),
+    target: certain,
+    damage_rate,
+    years,
     trials: 5,
-    confidence: each(1.0, 99.99999999999999),
+    confidence,
   }
 
   [candidate] = (estimate_all([plan], options) catch Problem(_) { return }) else panic("one plan")
   Estimate { likely, low, high, .. } = candidate.estimate
-  expect high.is_at_most(odds_of(1.0))
+  expect high.is_at_most(certain)
   if likely is some(middle) {
     expect low is some(lower) and lower.is_at_most(middle) and middle.is_at_most(high)
   }
 }
 
+test "the ends of every range give odds or a refusal, and never a panic" {
+  expect_odds_or_refusal(
+    failure_percent: each(1e-30, 1.0, 1e30),
+    rebuild_speed: each(1e-30, 100.0, 1e30),
+    scrub_days: each(some(1e-30), some(1e30), none),
+    damage_rate: each(0.0, 1e-30, 1e30),
+    confidence: each(1.0, 99.99999999999999),
+  )
+}
+
 test "the ends of the shelves' ranges give odds or a refusal, and never a panic" {
   set_time_limit(120s)
-  plan = Plan {
-    width: 256,
-    parity: each(0, 3, 255),
-    drive: DriveType { failure_percent: each(1e-30, 1e30), cost: 1.0 },
+  (per_shelf, shelf_percent) = (each(1, 100, 256), each(1e-30, 1e30))
+  expect_odds_or_refusal(
+    failure_percent: each(1e-30, 1e30),
     rebuild_speed: each(1e-30, 100.0),
-    scrub_days: none,
-    shelving: Shelving {
-      per_shelf: each(1, 100, 256),
-      failure_percent: each(1e-30, 1e30),
-      cost: 1.0,
-    },
-  }
-
-  options = Options {
-    width: "",
-    parity: "",
-    target: odds_of(1.0),
-    years: each(1e-30, 1.0, 1e30),
-    trials: 5,
-  }
-
-  [candidate] = (estimate_all([plan], options) catch Problem(_) { return }) else panic("one plan")
-  Estimate { likely, low, high, .. } = candidate.estimate
-  expect high.is_at_most(odds_of(1.0))
-  if likely is some(middle) {
-    expect low is some(lower) and lower.is_at_most(middle) and middle.is_at_most(high)
-  }
+    shelving: Shelving { per_shelf, failure_percent: shelf_percent, cost: 1.0 },
+  )
 }
