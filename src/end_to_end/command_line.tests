@@ -42,6 +42,17 @@ test "bad shelf options exit with 2, and say what's wrong" with scenarios {
   expect result.exit_code == 2 and result.stdout == "" and result.stderr.contains(named)
 }
 
+test "a run is refused if none of its layouts has room for data" with scenarios {
+  stderr = "scrub-odds: --parity has to be below --width, to leave room for data\n"
+  expect run("--width 2,3 --parity 3,4 --target 1e-6") == CommandResult { exit_code: 2, stderr }
+}
+
+test "the default price doesn't stand for several types of drive" with scenarios {
+  stderr = "scrub-odds: --drive-cost needs one price for each --failure-percent\n"
+  expect run("--width 10 --parity 3 --failure-percent 1,2.5 --target 1e-6")
+    == CommandResult { exit_code: 2, stderr }
+}
+
 test "one plan that can't be simulated stops the whole run" with scenarios {
   stderr = "scrub-odds: a rebuild has to take at least a billionth of --years\n"
   expect run("--width 8 --parity 2 --target 1e-6 --rebuild-speed 100,1e9")

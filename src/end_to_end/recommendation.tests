@@ -1,7 +1,8 @@
 // The verdicts, the pick and the hints.
 import server/scenarios
 import ../main { run }
-import ./reading { plan_row }
+import ./reading { conclusion, plan_row }
+import ./saved { saved }
 
 // This goes by the printed table alone, as a reader would. So few trials leave some plans unsure.
 test "the verdicts, the pick, the hints and the exit code all follow from the table"
@@ -65,12 +66,21 @@ test "a target that's too small for a float isn't loosened" with scenarios {
   }
 }
 
+test "a target and odds that are both too small for a float are still compared" with scenarios {
+  plan = "--width 101 --parity 100 --data-tb 16 --damage-rate 0 --scrub-days never --years 1"
+  result = run("{plan} --trials 10000 --target 2.509e-400")
+  expect result.stdout.contains("against a target of 2.50e-400.")
+  expect plan_row(result.stdout, 1).cells_from("high").join(" ") == "1.94e-412 meets"
+  expect result == saved("odds-too-small-for-a-float.txt")
+}
+
 // The odds are 8 * 1.001e-11 * 5, or 4.004e-10. So the upper end can't get below 4.01e-10.
 test "more trials aren't suggested when no number of them would do" with scenarios {
   plan = "--width 8 --parity 0 --data-tb 128 --failure-percent 1.001e-9 --damage-rate 0"
   result = run("{plan} --scrub-days never --trials 10000 --target {each("4e-10", "4.009e-10")}")
   expect plan_row(result.stdout, 1).cells_from("low").join(" ") == "4.00e-10 4.01e-10 unsure"
   expect result.exit_code == 1 and not result.stdout.contains("More --trials")
+  expect result == saved("lower-end-at-the-target.txt", exit_code: 1)
 }
 
 // Each plan has 80 drives of 16 TB. Of these four, only the slow one with rare scrubs misses.
@@ -96,4 +106,14 @@ test "the prices decide which plan is cheapest" with scenarios {
   // 80 * (250.0001 + 100 * 16 * 0.01 + 100 * 0.02), to the nearest cent
   expect recommendation("--drive-cost 250.0001")
     == "100 MB/s and scrubbed every 3.6525 days.\nIt costs 21,440.01"
+}
+
+test "each type of drive has its own price, so a worse one can be the pick" with scenarios {
+  drives = "--failure-percent 1,2.5 --drive-cost 90,60"
+  result = run("--width 3,12 --parity 2,3 {drives} --target 1e-6 --trials 20000")
+  expect plan_row(result.stdout, 4).cell("fail %") == "1"
+  expect plan_row(result.stdout, 4).cell("target") == "meets"
+  expect conclusion(result.stdout)
+    .starts_with("Recommended: plan 2, 9 data + 3 parity on 2.5% drives")
+  expect result == saved("two-types-of-drive.txt")
 }

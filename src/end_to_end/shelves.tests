@@ -66,6 +66,17 @@ test "a shelf failure can uncover hidden damage" with scenarios {
   expect result == saved("loss-to-a-shelf-and-damage.txt", exit_code: 1)
 }
 
+// The shelves hold 4, 3 and 3 drives in plan 1, and 3, 3, 2 and 2 in plan 2.
+test "with uneven shelves, the fullest one sets the leading cause" with scenarios {
+  shelves = "--per-shelf 3,4 --shelf-percent 0.1 --shelf-cost 50"
+  result = run("--width 10 --parity 4 {shelves} --piece-kb 4 --target 1e-5")
+  expect leading_cause(result.stdout, 1).cell("leading causes")
+    == "hidden damage in 1 piece, then a shelf fails"
+  expect leading_cause(result.stdout, 2).cell("leading causes")
+    == "3 drives down after a shelf failure, then a shelf fails"
+  expect result == saved("uneven-shelves.txt")
+}
+
 // The owner worked these out, to about 2%.
 test "rare losses with shelves get the odds that were worked out by hand" with scenarios {
   (parity, odds) =

@@ -37,6 +37,14 @@ test "a pick that's never scrubbed is said to rely on rebuilds" with scenarios {
   expect result == saved("warning-of-rebuilds.txt")
 }
 
+// Twenty drives that fail at 5% average one failure a year.
+test "a pick that averages exactly one failure between scrubs gets no warning" with scenarios {
+  plan = "--width 20 --parity 4 --failure-percent 5 --scrub-days 365.25"
+  result = run("{plan} --target 1e-6 --durability --durability")
+  expect not result.stdout.contains(rebuild_warning)
+  expect result == saved("one-failure-between-scrubs.txt")
+}
+
 // The cheaper plan is never scrubbed, and has odds of 4.51e-6. The other has 4.10e-7.
 test "only the recommended plan is said to rely on rebuilds" with scenarios {
   plans = "--width 20 --parity 3 --scrub-days 30,never --trials 1000"
