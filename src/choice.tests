@@ -1,15 +1,9 @@
-import ./helpers { odds_of }
-import ./plan { DriveType, Money, Plan }
-import ./reference
+import ./helpers { candidates_of, estimate_of }
+import ./plan { Money }
 
 const target = Odds { digits: 100, exponent: -6 }
 
-fn range(low: F64, high: F64) -> Estimate {
-  lower = if low > 0.0 { some(odds_of(low)) } else { none }
-  Estimate { likely: lower, low: lower, high: odds_of(high), causes: [] }
-}
-
-fn judged(low: F64, high: F64) -> Verdict { verdict(range(low, high), target) }
+fn judged(low: F64, high: F64) -> Verdict { verdict(estimate_of(low, high), target) }
 
 test judged {
   9e-7, 9.99e-7 => :meets
@@ -23,14 +17,7 @@ test judged {
 
 // Each offer is a cost and an upper end. None of them saw a loss.
 fn chosen(offers: [(Money, F64)]) -> Int? {
-  drive = DriveType { failure_percent: 1.0, cost: 1.0 }
-  plan = Plan { width: 5, parity: 2, drive, rebuild_speed: 1.0, scrub_days: none }
-  candidates = offers.map(((cost, high)) => Candidate {
-    fleet: Fleet { plan, model: reference.busy_model(), groups: 1, drives: 5, cost },
-    estimate: range(0.0, high),
-  })
-
-  recommend(candidates, target)
+  recommend(candidates_of(offers.map(((cost, high)) => (cost, 0.0, high))), target)
 }
 
 test "the cheapest plan that meets the target is chosen, wherever it's listed" {

@@ -1,27 +1,12 @@
 import cli
-import ./estimate { CauseCount, Estimate }
-import ./helpers { odds_of }
+import ./estimate { CauseCount }
+import ./helpers { Offer, candidates_of, default_options, estimate_of, fleet_costing }
 import ./history { FaultKind }
-import ./plan { DriveType, Fleet, Money, Shelving }
-import ./reference
+import ./plan { Fleet, Shelving }
 
-// A plan's cost and the ends of its range, where a lower end of 0 is unknown. The target is 1e-6.
-type Offer = (Money, F64, F64)
-
-fn report_of(offers: [Offer], causes: [CauseCount] = []) -> Report {
-  candidates = List.filled_by(offers.size, at => {
-    (cost, low, high) = offers[at]
-    drive = DriveType { failure_percent: 1.0, cost: 1.0 }
-    plan = Plan { width: at + 3, parity: 2, drive, rebuild_speed: 50.0, scrub_days: none }
-    lower = if low > 0.0 { some(odds_of(low)) } else { none }
-    Candidate {
-      fleet: Fleet { plan, model: reference.busy_model(), groups: 1, drives: plan.width, cost },
-      estimate: Estimate { likely: lower, low: lower, high: odds_of(high), causes },
-    }
-  })
-
-  options = Options { width: "", parity: "", target: odds_of(1e-6) }
-  Report { options, candidates, impossible: [] }
+// The target is 1e-6.
+fn report_of(offers: [Offer]) -> Report {
+  Report { options: default_options(), candidates: candidates_of(offers), impossible: [] }
 }
 
 test "more trials are suggested only for unsure plans that are cheaper than the pick" {
@@ -57,13 +42,13 @@ test "with no pick, more trials are suggested for every plan that starts below t
 
 // The shares that are shown for a plan whose causes have these counts.
 fn shares(counts: [Int]) -> Text {
-  causes = counts.map(losses => CauseCount {
+  var report = report_of([(10, 1e-7, 2e-7)])
+  report.candidates[0].estimate.causes = counts.map(losses => CauseCount {
     cause: Cause { missing: 2, damaged: 0, last: :failure },
     losses,
   })
 
-  table = report_of([(10, 1e-7, 2e-7)], causes).cause_table()
-  table.words().filter(word => word.ends_with("%")).join(" ")
+  report.cause_table().words().filter(word => word.ends_with("%")).join(" ")
 }
 
 test shares {
@@ -84,14 +69,15 @@ test worded {
   1, 1, :failure, true        => "1 drive down after a shelf failure and hidden damage in 1 piece, then a drive fails"
 }
 
+fn put_on_shelves(edit fleet: Fleet, per_shelf: Int) {
+  shelving = Shelving { per_shelf, failure_percent: 0.0, cost: 0.0 }
+  fleet = fleet_costing(fleet.cost, Plan { ..fleet.plan, shelving })
+}
+
+// All 4 of the pick's drives fit on one shelf, and it has only 2 parity pieces.
 test "a shelf's warning comes after the cost, and before the hints" {
   var report = report_of([(10, 9e-7, 2e-6), (20, 1e-7, 2e-7)])
-  report.candidates[1].fleet.plan.shelving = Shelving {
-    per_shelf: 8,
-    failure_percent: 0.0,
-    cost: 0.0,
-  }
-
+  put_on_shelves(edit report.candidates[1].fleet, per_shelf: 8)
   expect report.conclusion() == """
     Recommended: plan 2, 2 data + 2 parity on 1% drives, at most 8 to a shelf, rebuilt at 50 MB/s and never scrubbed.
     It costs 20.00 a year, and its odds of a loss are at most 2.00e-7.
@@ -106,12 +92,7 @@ test "the pick's durability comes after the cost, and before both the warnings a
   var report = report_of([(10, 9e-7, 2e-6), (20, 1e-7, 2e-7), (30, 1e-9, 2e-9)])
   report.options.durability = true
   report.options.years = 0.5
-  report.candidates[1].fleet.plan.shelving = Shelving {
-    per_shelf: 8,
-    failure_percent: 0.0,
-    cost: 0.0,
-  }
-
+  put_on_shelves(edit report.candidates[1].fleet, per_shelf: 8)
   expect report.conclusion().lines()[1..].join("\n") == """
     It costs 20.00 a year, and its odds of a loss are at most 2.00e-7.
     By that figure, its durability over 0.5 years is 99.999980000%.
@@ -125,7 +106,7 @@ test "the pick's durability comes after the cost, and before both the warnings a
 fn after_cost(command: Str) -> Text {
   options = cli.parse<Options>("scrub-odds", "{command} --target 1".words().list())
   fleet = Fleet.new(options.request().plans[0], options.site())
-  estimate = Estimate { likely: none, low: none, high: odds_of(0.5), causes: [] }
+  estimate = estimate_of(0.0, 0.5)
   report = Report { options, candidates: [Candidate { fleet, estimate }], impossible: [] }
   report.conclusion().lines()[2..].join("\n")
 }
