@@ -1,8 +1,10 @@
 // Made-up values that several modules' tests use.
 import ./choice { Candidate }
 import ./estimate { Estimate }
+import ./history { Fault }
 import ./odds { Odds }
 import ./options { Options }
+import ./pieces { Drive }
 import ./plan { DriveType, Fleet, Money, Plan }
 
 pub fn odds_of(chance: F64) -> Odds { Odds.read("{chance}") else panic("{chance} isn't a chance") }
@@ -34,3 +36,13 @@ pub fn candidates_of(offers: [Offer]) -> List<Candidate> {
     Candidate { fleet: fleet_costing(cost, plan), estimate: estimate_of(low, high) }
   })
 }
+
+pub const damaged_stripe = 7
+
+pub fn failure(time: F64, drive: Drive) -> Fault { Fault { time, kind: :failure, drive } }
+
+pub fn damage(time: F64, drive: Drive) -> Fault {
+  Fault { time, kind: :damage, drive, stripe: damaged_stripe }
+}
+
+pub fn shelf_failure(time: F64, shelf: u8) -> Fault { Fault { time, kind: :shelf_failure, shelf } }

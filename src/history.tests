@@ -1,3 +1,5 @@
+import ./helpers { damage, damaged_stripe, failure, shelf_failure }
+
 // A rebuild takes 1, and there's a scrub at 10, 20 and so on.
 fn new_history(parity: Int, scrub_interval: F64 = 10.0) -> History {
   History.new(Model {
@@ -11,10 +13,6 @@ fn new_history(parity: Int, scrub_interval: F64 = 10.0) -> History {
     years: 100.0,
   })
 }
-
-fn failure(time: F64, drive: Drive) -> Fault { Fault { time, kind: :failure, drive } }
-
-fn damage(time: F64, drive: Drive) -> Fault { Fault { time, kind: :damage, drive, stripe: 7 } }
 
 fn lost(
   stripe: Stripe,
@@ -44,16 +42,17 @@ test "rebuilds run side by side" {
 }
 
 test "damage lies hidden until a failure needs the piece, unless a scrub comes first" {
-  expect play(new_history(1), [damage(31.0, 0), failure(39.9, 1)]) == lost(7, 0, 1, :failure)
+  expect play(new_history(1), [damage(31.0, 0), failure(39.9, 1)])
+    == lost(damaged_stripe, 0, 1, :failure)
   expect play(new_history(1), [damage(39.9, 0), failure(40.0, 1)]) == :survived
   expect play(new_history(1, F64.infinity()), [damage(1.0, 0), failure(99.0, 1)])
-    == lost(7, 0, 1, :failure)
+    == lost(damaged_stripe, 0, 1, :failure)
 }
 
 test "damage can be the last fault" {
-  expect play(new_history(0), [damage(1.0, 0)]) == lost(7, 0, 0, :damage)
+  expect play(new_history(0), [damage(1.0, 0)]) == lost(damaged_stripe, 0, 0, :damage)
   expect play(new_history(2), [damage(1.0, 0), failure(2.0, 1), damage(2.5, 2)])
-    == lost(7, 1, 1, :damage)
+    == lost(damaged_stripe, 1, 1, :damage)
 }
 
 test "a finished rebuild repairs the damage on other drives" {
@@ -152,7 +151,7 @@ test "the widest stripe is lost by its last piece, and no sooner" {
     damage(1.0, drive)
   })
 
-  expect play(history, faults) == lost(7, 128, 127, :damage)
+  expect play(history, faults) == lost(damaged_stripe, 128, 127, :damage)
 }
 
 // The shelves hold drives 0 to 3, 4 to 6 and 7 to 9.
@@ -160,12 +159,8 @@ fn shelved(parity: Int) -> History {
   History.new(Model { ..new_history(0).model, width: 10, parity, shelves: 3, shelf_rate: 1.0 })
 }
 
-fn shelf_failure(time: F64, shelf: Int) -> Fault {
-  Fault { time, kind: :shelf_failure, shelf: u8(shelf) }
-}
-
 test "a shelf takes all of its own drives, and no others" {
-  (shelf, start, end) = each((0, 0, 4), (1, 4, 7), (2, 7, 10))
+  (shelf, start, end) = each((u8(0), 0, 4), (1, 4, 7), (2, 7, 10))
   var history = shelved(4)
   expect history.apply(shelf_failure(1.0, shelf)) == :survived
   for drive in 0..256 {
@@ -194,7 +189,7 @@ test "a shelf that finds all of its drives down isn't named in the cause" {
 test "a shelf's loss names the worst stripe's damage on the drives that still work" {
   elsewhere = Fault { ..damage(1.0, 9), stripe: 3 }
   faults = [elsewhere, damage(1.0, 0), damage(1.0, 1), damage(1.0, 4), shelf_failure(2.0, 1)]
-  expect play(shelved(3), faults) == lost(7, 0, 2, :shelf_failure)
+  expect play(shelved(3), faults) == lost(damaged_stripe, 0, 2, :shelf_failure)
   expect play(shelved(3), [damage(1.0, 4), shelf_failure(2.0, 1)]) == :survived
 }
 
