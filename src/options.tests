@@ -2,9 +2,9 @@ fn request_for(line: Str) -> Request {
   cli.parse<Options>("scrub-odds", "--target 1e-6 {line}".words().list()).request()
 }
 
-// The line may override the width or the parity, since only main refuses a repeated option.
-fn refusal(line: Str) -> Text {
-  _ = request_for("--width 8 --parity 2 {line}") catch InvalidOption(e) { return e.message }
+fn refusal(others: Str = "", width: Str = "8", parity: Str = "2") -> Text {
+  line = "--width {width} --parity {parity} {others}"
+  _ = request_for(line) catch InvalidOption(e) { return e.message }
   "accepted"
 }
 
@@ -27,14 +27,14 @@ test "a layout with no room for data is set aside" {
   request = request_for("--width 2,8 --parity 1,2")
   expect request.plans.map(plan => (plan.width, plan.parity)) == [(2, 1), (8, 1), (8, 2)]
   expect request.impossible == [Layout { width: 2, parity: 2 }]
-  expect refusal("--width 2") == "--parity has to be below --width, to leave room for data"
+  expect refusal(width: "2") == "--parity has to be below --width, to leave room for data"
 }
 
 test "a bad list is refused" {
-  expect refusal("--width 256 --parity 0,255 --drive-cost 0") == "accepted"
-  expect refusal("--width {each("0", "257", "8,", "8.5", "x")}")
+  expect refusal("--drive-cost 0", width: "256", parity: "0,255") == "accepted"
+  expect refusal(width: each("0", "257", "8,", "8.5", "x"))
     == "--width takes whole numbers from 1 to 256, with commas between them"
-  expect refusal("--parity {each("-1", "256")}").starts_with("--parity takes")
+  expect refusal(parity: each("-1", "256")).starts_with("--parity takes")
   expect refusal("--failure-percent {each("0", "nan")}").starts_with("--failure-percent takes")
   expect refusal("--rebuild-speed 1e31").starts_with("--rebuild-speed takes")
   expect refusal("--scrub-days 0").starts_with("--scrub-days takes")

@@ -43,18 +43,41 @@ fn is_same(plain: PlainCause, cause: Cause) -> Bool {
     and plain.is_after_shelf == cause.is_after_shelf
 }
 
-fn expect_plain_odds_for_each_cause(model: Model, causes: [Cause], weight: F64) {
-  plain = plain_causes(model)
-  expect measured(causes.size, weight).agrees_with(measured(plain.size, 1.0))
+// A count of this many or fewer is too small to have a standard error.
+const too_few = 20
+
+// Without shelves, these are all the causes that there can be. Shelves give too many for all of
+// them to be common, so then they're the ones that were seen often enough.
+fn causes_to_compare(model: Model, seen: [Cause]) -> List<Cause> {
+  if model.shelf_rate > 0.0 {
+    return Set.of(seen).keys().filter(cause => seen.count(other => other == cause) > too_few)
+  }
+
+  var causes = List<Cause>()
   for missing in 0..=model.parity {
     for last in [FaultKind.failure, :damage] {
-      cause = Cause { missing, damaged: model.parity - missing, last }
-      ours = causes.count(c => c == cause)
-      theirs = plain.count(c => is_same(c, cause))
-      expect theirs > 20
-      expect measured(ours, weight).agrees_with(measured(theirs, 1.0))
+      causes.push(Cause { missing, damaged: model.parity - missing, last })
     }
   }
+
+  causes
+}
+
+// Compares the total with the plain version's, then each cause, and then any rare ones together.
+fn expect_plain_odds(model: Model, causes: [Cause], weight: F64) {
+  plain = plain_causes(model)
+  expect measured(causes.size, weight).agrees_with(measured(plain.size, 1.0))
+  var our_rest = causes.size, their_rest = plain.size
+  for cause in causes_to_compare(model, causes) {
+    ours = causes.count(c => c == cause)
+    theirs = plain.count(c => is_same(c, cause))
+    if model.shelf_rate == 0.0 { expect theirs > too_few }
+    expect measured(ours, weight).agrees_with(measured(theirs, 1.0))
+    (our_rest, their_rest) = (our_rest - ours, their_rest - theirs)
+  }
+
+  expect their_rest < plain.size / 20
+  expect measured(our_rest, weight).agrees_with(measured(their_rest, 1.0))
 }
 
 fn natural_causes(model: Model) -> List<Cause> {
@@ -63,7 +86,7 @@ fn natural_causes(model: Model) -> List<Cause> {
 
 test "natural trials agree with the plain version, cause by cause" {
   model = busy_model()
-  expect_plain_odds_for_each_cause(model, natural_causes(model), 1.0)
+  expect_plain_odds(model, natural_causes(model), 1.0)
 }
 
 test "natural trials find the exact odds when nothing is repaired" {
@@ -114,7 +137,7 @@ test "forced trials agree with the plain version, cause by cause" {
     Model { ..busy_model(), parity: 0, width: 2 },
   )
 
-  expect_plain_odds_for_each_cause(model, forced_causes(model), weight_of(model))
+  expect_plain_odds(model, forced_causes(model), weight_of(model))
 }
 
 test "forced trials find the exact odds of very rare losses when nothing is repaired" {
@@ -206,8 +229,8 @@ test "wide groups get the exact odds when nothing is repaired" {
 test "a wide group with rebuilds and scrubs agrees with the plain version, cause by cause" {
   set_time_limit(120s)
   model = Model { ..busy_model(), width: 24, parity: 1, failure_rate: 0.03, damage_rate: 0.05 }
-  expect_plain_odds_for_each_cause(model, natural_causes(model), 1.0)
-  expect_plain_odds_for_each_cause(model, forced_causes(model), weight_of(model))
+  expect_plain_odds(model, natural_causes(model), 1.0)
+  expect_plain_odds(model, forced_causes(model), weight_of(model))
 }
 
 // Most of these chains have hidden damage in nine pieces or more.
@@ -237,27 +260,9 @@ test "forced and natural trials agree over a thousand scrubs" {
   expect forced_odds(model).agrees_with(measured(natural_causes(model).size, 1.0))
 }
 
-// Shelves give too many causes for all of them to be common. Counts of 20 or fewer are too small to
-// have a standard error, so those causes are compared together.
-fn expect_plain_odds_with_shelves(model: Model, causes: [Cause], weight: F64) {
-  plain = plain_causes(model)
-  expect measured(causes.size, weight).agrees_with(measured(plain.size, 1.0))
-  var our_rest = causes.size, their_rest = plain.size
-  for cause in Set.of(causes) {
-    ours = causes.count(c => c == cause)
-    theirs = plain.count(c => is_same(c, cause))
-    if ours <= 20 { continue }
-    expect measured(ours, weight).agrees_with(measured(theirs, 1.0))
-    (our_rest, their_rest) = (our_rest - ours, their_rest - theirs)
-  }
-
-  expect their_rest < plain.size / 20
-  expect measured(our_rest, weight).agrees_with(measured(their_rest, 1.0))
-}
-
 test "natural trials with shelves agree with the plain version, cause by cause" {
   model = busy_shelves()
-  expect_plain_odds_with_shelves(model, natural_causes(model), 1.0)
+  expect_plain_odds(model, natural_causes(model), 1.0)
 }
 
 test "natural shelf failures fall evenly on every shelf, whatever its size" {
@@ -284,7 +289,7 @@ test "forced trials with shelves agree with the plain version, cause by cause" {
     Model { ..busy_shelves(), width: 3, parity: 0, shelves: 2 },
   )
 
-  expect_plain_odds_with_shelves(model, forced_causes(model), weight_of(model))
+  expect_plain_odds(model, forced_causes(model), weight_of(model))
 }
 
 test "forced trials with shelves find the exact odds of very rare losses when nothing is repaired" {

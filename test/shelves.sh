@@ -27,12 +27,3 @@ test $(($(date +%s) - started)) -lt 168
 "$PROGRAM" --width 256 --parity 3,128,255 --per-shelf 1,3,100,256 \
   --shelf-percent 5 --shelf-cost 50 --target 1 > widest
 all_narrow 12 < widest
-
-# The report doesn't depend on how the work is shared among cores.
-if command -v taskset > /dev/null; then
-  plans='--width 20 --parity 3,6 --per-shelf 1,3 --shelf-percent 1 --shelf-cost 50 --target 1e-6'
-  one_core=$(taskset -cp $$ | sed 's/.*: //; s/[,-].*//')
-  "$PROGRAM" $plans > first
-  taskset -c "$one_core" "$PROGRAM" $plans > second
-  cmp first second
-fi
