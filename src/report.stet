@@ -4,7 +4,7 @@ import ./choice { Candidate }
 import ./durability { durability }
 import ./history { Cause }
 import ./options { Layout, Options }
-import ./plan { Plan }
+import ./plan { Plan, Shelving }
 
 const causes_shown = 3
 const shelf_warning = "Under this plan, one shelf failure alone can lose data.\n"
@@ -29,6 +29,10 @@ pub fn Report.text(self) -> Text {
   [@heading(), @plan_table(), @cause_table(), @conclusion()].join("\n")
 }
 
+// Either no plan has shelves, or all have ones that fail at the same rate, so the first plan will
+// do.
+fn Report.shelving(self) -> Shelving? { @candidates[0].fleet.plan.shelving }
+
 fn Report.heading(self) -> Text {
   data_tb = @options.data_tb.text().without_trailing_zeros()
   drive_tb = @options.drive_tb.text().without_trailing_zeros()
@@ -38,8 +42,8 @@ fn Report.heading(self) -> Text {
     A drive holds {drive_tb} TB in pieces of {@options.piece_kb} KB. Hidden damage spoils {damage} a year on each.
 
     """
-  if @options.shelf_percent is some(percent) {
-    text.add("Shelves fail at {percent}% a year, with all of their drives.\n")
+  if @shelving() is some(shelving) {
+    text.add("Shelves fail at {shelving.failure_percent}% a year, with all of their drives.\n")
   }
 
   text.add("Trials per plan: {@options.trials.with_commas()}. Seed: {@options.seed}. ")
@@ -51,40 +55,60 @@ fn Report.heading(self) -> Text {
   text
 }
 
+// The table of plans has these columns, in this order.
+table Column | title: Str {
+  plan       | "plan"
+  width      | "width"
+  parity     | "parity"
+  per_shelf  | "per shelf"
+  failures   | "fail %"
+  speed      | "MB/s"
+  scrubs     | "scrub days"
+  drives     | "drives"
+  shelves    | "shelves"
+  cost       | "cost/year"
+  estimate   | "estimate"
+  low        | "low"
+  high       | "high"
+  durability | "durability"
+  verdict    | "target"
+}
+
 fn Report.plan_table(self) -> Text {
-  titles = if @options.per_shelf is none {
-    "plan,width,parity,fail %,MB/s,scrub days,drives,cost/year,estimate,low,high"
-  } else {
-    "plan,width,parity,per shelf,fail %,MB/s,scrub days,drives,shelves,cost/year,estimate,low,high"
+  columns = Column.all.filter(column => @shows(column))
+  var rows: List<List<Text>> = [columns.map(column => "{column.title}")]
+  for at in 0..@candidates.size { rows.push(columns.map(column => @cell(at, column))) }
+  unicode.format_table(rows, List.filled(columns.size - 1, Align.right))
+}
+
+fn Report.shows(self, column: Column) -> Bool {
+  match column {
+    :per_shelf | :shelves => @shelving() is not none
+    :durability => @options.durability
+    else => true
   }
+}
 
-  last_titles = if @options.durability { "durability,target" } else { "target" }
-  var rows: List<List<Text>> = ["{titles},{last_titles}".split(',').map(title => "{title}")]
-  for at, candidate in @candidates {
-    Candidate { fleet, estimate } = candidate
-    var row: List<Text> = ["{at + 1}", "{fleet.plan.width}", "{fleet.plan.parity}"]
-    if fleet.plan.shelving is some(shelving) { row.push("{shelving.per_shelf}") }
-    row.append([
-      "{fleet.plan.drive.failure_percent}",
-      "{fleet.plan.rebuild_speed}",
-      if fleet.plan.scrub_days is some(days) { "{days}" } else { "never" },
-      fleet.drives.with_commas(),
-    ])
-
-    if fleet.plan.shelving is not none { row.push(fleet.shelves().with_commas()) }
-    row.append([
-      fleet.cost.text().with_commas(),
-      if estimate.likely is some(odds) { "{odds}" } else { "none seen" },
-      if estimate.low is some(odds) { "{odds}" } else { "unknown" },
-      "{estimate.high}",
-    ])
-
-    if @options.durability { row.push("{durability(estimate.high)}%") }
-    row.push(choice.verdict(estimate, @options.target).name)
-    rows.push(row)
+fn Report.cell(self, at: Int, column: Column) -> Text {
+  Candidate { fleet, estimate } = @candidates[at]
+  match column {
+    :plan => "{at + 1}"
+    :width => "{fleet.plan.width}"
+    :parity => "{fleet.plan.parity}"
+    :per_shelf =>
+      "{fleet.plan.shelving?.per_shelf else panic("every plan has shelves if one does")}"
+    :failures => "{fleet.plan.drive.failure_percent}"
+    :speed => "{fleet.plan.rebuild_speed}"
+    :scrubs => if fleet.plan.scrub_days is some(days) { "{days}" } else { "never" }
+    :drives => fleet.drives.with_commas()
+    :shelves => fleet.shelves().with_commas()
+    :cost => fleet.cost.text().with_commas()
+    :estimate => if estimate.likely is some(odds) { "{odds}" } else { "none seen" }
+    :low => if estimate.low is some(odds) { "{odds}" } else { "unknown" }
+    :high => "{estimate.high}"
+    :durability => "{durability(estimate.high)}%"
+    :verdict => choice.verdict(estimate, @options.target).name
   }
-
-  unicode.format_table(rows, List.filled(rows[0].size - 1, Align.right))
 }
 
 // Every trial has the same weight, so a cause's share of the losses is its share of the risk.
