@@ -7,6 +7,10 @@ import ./options { Layout, Options }
 import ./plan { Plan, Shelving }
 
 const causes_shown = 3
+
+const no_recommendation =
+  "No plan is recommended, since none has an upper end that meets the target.\n"
+
 const shelf_warning = "Under this plan, one shelf failure alone can lose data.\n"
 
 const rebuild_warning =
@@ -155,79 +159,70 @@ fn describe_cause(cause: Cause) -> Text {
   if before.is_empty() { last } else { "{before.join(" and ")}, then {last}" }
 }
 
-fn Report.recommendation(self) -> Text {
-  // The number, layout, cost and odds that are printed are all those of the plan that was picked.
+fn Report.conclusion(self) -> Text {
+  // All that comes before the hints is about the plan that was picked.
   claim if choice.recommend(@candidates, @options.target) is some(at) {
-    Candidate { fleet, estimate } = @candidates[at]
-    result.starts_with("Recommended: plan {at + 1}, {describe_plan(fleet.plan)}.\n")
-      and result.ends_with(
-        "It costs {fleet.cost.text().with_commas()} a year, and its odds of a loss are at most {estimate.high}.\n"
-      )
+    pick = @candidates[at]
+    result == "{recommendation(at + 1, pick)}{@durability_line(pick)}{@warnings(pick)}{@hints()}"
   } else {
-    result.starts_with("No plan is recommended")
+    result.starts_with("No plan is recommended") and result == "{no_recommendation}{@hints()}"
   }
 
-  at = @recommended()
-    else return "No plan is recommended, since none has an upper end that meets the target.\n"
-  Candidate { fleet, estimate } = @candidates[at]
+  at = @recommended() else return "{no_recommendation}{@hints()}"
+  pick = @candidates[at]
+  "{recommendation(at + 1, pick)}{@durability_line(pick)}{@warnings(pick)}{@hints()}"
+}
+
+fn recommendation(number: Int, pick: Candidate) -> Text {
+  // The layout, cost and odds that are printed are all the pick's own.
+  claim result.starts_with("Recommended: plan {number}, {describe_plan(pick.fleet.plan)}.\n")
+  claim result.ends_with(
+    "It costs {pick.fleet.cost.text().with_commas()} a year, and its odds of a loss are at most {pick.estimate.high}.\n"
+  )
+
+  Candidate { fleet, estimate } = pick
   """
-    Recommended: plan {at + 1}, {describe_plan(fleet.plan)}.
+    Recommended: plan {number}, {describe_plan(fleet.plan)}.
     It costs {fleet.cost.text().with_commas()} a year, and its odds of a loss are at most {estimate.high}.
 
     """
 }
 
-fn Report.durability_line(self) -> Text {
-  // It's there only if it was asked for, and it goes by the upper end of the plan that was picked.
-  claim if @options.durability and choice.recommend(@candidates, @options.target) is some(at) {
-    result.ends_with(" is {durability(@candidates[at].estimate.high)}%.\n")
+fn Report.durability_line(self, pick: Candidate) -> Text {
+  // It's there only if it was asked for, and it goes by the upper end.
+  claim if @options.durability {
+    result.ends_with(" is {durability(pick.estimate.high)}%.\n")
   } else {
     result == ""
   }
 
   if not @options.durability { return "" }
-  at = @recommended() else return ""
-  percent = durability(@candidates[at].estimate.high)
+  percent = durability(pick.estimate.high)
   "By that figure, its durability over {quantity(@options.years, "year")} is {percent}%.\n"
 }
 
-fn Report.warnings(self) -> Text {
-  // Each is there exactly when its rule holds of the plan that was picked.
-  claim if choice.recommend(@candidates, @options.target) is some(at) {
-    fleet = @candidates[at].fleet
-    result.contains(shelf_warning) == fleet.has_fatal_shelf()
-      and result.contains(rebuild_warning) == fleet.plan.relies_on_rebuilds(@options.site())
-      and result.contains(scrub_warning) == fleet.plan.scrubs_outpace_rebuilds(@options.site())
-  } else {
-    result == ""
-  }
+fn Report.warnings(self, pick: Candidate) -> Text {
+  // Each is there exactly when its rule holds, in this order, and nothing else is.
+  claim result.bytes
+    == line_if(pick.fleet.has_fatal_shelf(), shelf_warning)
+      + line_if(pick.fleet.plan.relies_on_rebuilds(@options.site()), rebuild_warning)
+      + line_if(pick.fleet.plan.scrubs_outpace_rebuilds(@options.site()), scrub_warning)
 
-  at = @recommended() else return ""
-  fleet = @candidates[at].fleet
   var text = ""
-  if fleet.has_fatal_shelf() { text.add(shelf_warning) }
-  if fleet.plan.relies_on_rebuilds(@options.site()) { text.add(rebuild_warning) }
-  if fleet.plan.scrubs_outpace_rebuilds(@options.site()) { text.add(scrub_warning) }
-  prove text.contains(shelf_warning) == fleet.has_fatal_shelf()
-  prove text.contains(rebuild_warning) == fleet.plan.relies_on_rebuilds(@options.site())
-  prove text.contains(scrub_warning) == fleet.plan.scrubs_outpace_rebuilds(@options.site())
+  if pick.fleet.has_fatal_shelf() { text.add(shelf_warning) }
+  if pick.fleet.plan.relies_on_rebuilds(@options.site()) { text.add(rebuild_warning) }
+  if pick.fleet.plan.scrubs_outpace_rebuilds(@options.site()) { text.add(scrub_warning) }
   text
 }
 
-fn Report.conclusion(self) -> Text {
-  claim result.starts_with("{@recommendation()}{@durability_line()}{@warnings()}")
-  claim if @recommended() is some(at) and @candidates[at].fleet.has_fatal_shelf() {
-    result.starts_with("{@recommendation()}{@durability_line()}{shelf_warning}")
-  }
+spec fn line_if(applies: Bool, line: Str) -> [u8] {
+  if applies { line.bytes } else { [] }
+}
 
-  var text = @recommendation()
-  text.add(@durability_line())
-  text.add(@warnings())
-  for at in choice.worth_more_trials(@candidates, @options.target) {
-    text.add("Plan {at + 1} may meet the target. More --trials would narrow its range.\n")
-  }
-
-  text
+fn Report.hints(self) -> Text {
+  choice.worth_more_trials(@candidates, @options.target)
+    .map(at => "Plan {at + 1} may meet the target. More --trials would narrow its range.\n")
+    .join("")
 }
 
 fn describe_plan(plan: Plan) -> Text {
