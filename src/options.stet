@@ -52,6 +52,8 @@ pub data InvalidOption { message: Text }
 
 pub data Layout { width: Width, parity: Parity }
 
+fn Layout.has_room(self) -> Bool { @parity < @width }
+
 // `impossible` has the layouts that were left out, since they'd have no room for data.
 pub data Request { plans: List<Plan>, impossible: List<Layout> }
 
@@ -84,50 +86,56 @@ pub fn Options.sampling(self, plan_count: Size) -> Sampling {
 const positive_numbers = "numbers from 1e-30 to 1e30"
 
 pub fn Options.request(self) -> Request {
-  widths = read_widths("--width", @width)
-  parities = read_list(
-    "--parity",
-    @parity,
-    "whole numbers from 0 to 255",
-    word => Parity.of(try word.to_int()),
-  )
-  speeds = read_list("--rebuild-speed", @rebuild_speed, positive_numbers, read_positive)
-  scrubs = read_list("--scrub-days", @scrub_days, "never, or {positive_numbers}", read_scrub_days)
-  drives = @drive_types()
-  shelvings = @shelvings()
+  lists = @lists()
+  layouts = lists.layouts()
+  plans = layouts.filter(layout => layout.has_room()).flat_map(layout => lists.plans_with(layout))
+  if plans.is_empty() {
+    fail InvalidOption { message: "--parity has to be below --width, to leave room for data" }
+  }
 
-  var request = Request { plans: [], impossible: [] }
-  for width in widths {
-    for parity in parities {
-      if parity >= width {
-        request.impossible.push(Layout { width, parity })
-        continue
-      }
+  Request { plans, impossible: layouts.filter(layout => not layout.has_room()) }
+}
 
-      for drive in drives {
-        for rebuild_speed in speeds {
-          for scrub in scrubs {
-            for shelving in shelvings {
-              request.plans.push(Plan {
-                width,
-                parity,
-                drive,
-                rebuild_speed,
-                scrub_days: scrub.days,
-                shelving,
-              })
-            }
-          }
+// The values that were listed. Every combination of them is a plan.
+data Lists {
+  widths: List<Width>,
+  parities: List<Parity>,
+  speeds: List<Positive>,
+  scrubs: List<ScrubDays>,
+  drives: List<DriveType>,
+  shelvings: List<Shelving?>,
+}
+
+fn Lists.layouts(self) -> List<Layout> {
+  @widths.flat_map(width => @parities.map(parity => Layout { width, parity }))
+}
+
+// Equally costly plans are reported in this order.
+fn Lists.plans_with(self, layout: Layout) -> List<Plan> {
+  Layout { width, parity } = layout
+  var plans = List<Plan>()
+  for drive in @drives {
+    for rebuild_speed in @speeds {
+      for scrub_days in @scrubs {
+        for shelving in @shelvings {
+          plans.push(Plan { width, parity, drive, rebuild_speed, scrub_days, shelving })
         }
       }
     }
   }
 
-  if request.plans.is_empty() {
-    fail InvalidOption { message: "--parity has to be below --width, to leave room for data" }
-  }
+  plans
+}
 
-  request
+fn Options.lists(self) -> Lists {
+  Lists {
+    widths: read_drive_counts("--width", @width),
+    parities: read_list("--parity", @parity, "whole numbers from 0 to 255", read_parity),
+    speeds: read_list("--rebuild-speed", @rebuild_speed, positive_numbers, read_positive),
+    scrubs: read_list("--scrub-days", @scrub_days, "never, or {positive_numbers}", read_scrub_days),
+    drives: @drive_types(),
+    shelvings: @shelvings(),
+  }
 }
 
 // If one price stood for several failure rates, the best drive would always win for free.
@@ -149,7 +157,7 @@ fn Options.drive_types(self) -> List<DriveType> {
 // Without the shelf options, the only choice is to have no shelving.
 fn Options.shelvings(self) -> List<Shelving?> {
   if (@per_shelf, @shelf_percent, @shelf_cost) is (some(list), some(failure_percent), some(cost)) {
-    return read_widths("--per-shelf", list)
+    return read_drive_counts("--per-shelf", list)
       .map(per_shelf => some(Shelving { per_shelf, failure_percent, cost }))
   }
 
@@ -163,7 +171,8 @@ fn Options.shelvings(self) -> List<Shelving?> {
   }
 }
 
-fn read_widths(name: Str, text: Str) -> List<Width> {
+// A group's drives and a shelf's have the same limits.
+fn read_drive_counts(name: Str, text: Str) -> List<Width> {
   read_list(name, text, "whole numbers from 1 to 256", word => Width.of(try word.to_int()))
 }
 
@@ -178,10 +187,15 @@ fn read_list<T: Plain>(name: Str, text: Str, expected: Str, read_value: fn(Str) 
   values
 }
 
+fn read_parity(word: Str) -> Parity? { Parity.of(try word.to_int()) }
+
 fn read_positive(word: Str) -> Positive? { Positive.of(try word.to_float()) }
 
-data Scrub { days: Positive? }
+// This is none if the plan is never scrubbed.
+type ScrubDays = Positive?
 
-fn read_scrub_days(word: Str) -> Scrub? {
-  Scrub { days: if word == "never" { none } else { try read_positive(word) } }
+// A bad word gives none, and "never" gives some(none).
+fn read_scrub_days(word: Str) -> ScrubDays? {
+  days: ScrubDays = if word == "never" { none } else { try read_positive(word) }
+  some(days)
 }
