@@ -29,7 +29,7 @@ pub fn is_to_blame(chain: [Fault], stripe: Stripe, history: History) -> Bool {
       }
 
       blamed += 1
-      if hit.count_with(Pieces.empty()) > model.parity { return blamed == chain.size }
+      if hit.count() > model.parity { return blamed == chain.size }
     }
   }
 
@@ -38,7 +38,7 @@ pub fn is_to_blame(chain: [Fault], stripe: Stripe, history: History) -> Bool {
     if not chain.any(fault => fault.kind == :damage and fault.drive == drive) { return false }
     hit.add(drive)
     blamed += 1
-    if hit.count_with(Pieces.empty()) > model.parity { return blamed == chain.size }
+    if hit.count() > model.parity { return blamed == chain.size }
   }
 
   panic("a lost stripe has more bad pieces than its parity")

@@ -21,7 +21,7 @@ pub fn Group.is_damaged(self, stripe: Stripe, drive: Drive) -> Bool {
   @damaged.get(stripe) is some(damage) and damage.has(drive)
 }
 
-pub fn Group.missing_count(self) -> Int { @missing.count_with(Pieces.empty()) }
+pub fn Group.missing_count(self) -> Int { @missing.count() }
 
 // Returns how many of the stripe's damaged pieces are on drives that still work.
 pub fn Group.hidden_count(self, stripe: Stripe) -> Int {

@@ -24,8 +24,6 @@ pub data Cause {
   is_after_shelf: Bool = false,  // whether a shelf took any of the missing drives down
 }
 
-pub fn Cause.has_damage(self) -> Bool { @damaged > 0 or @last == :damage }
-
 pub data Loss { stripe: Stripe, cause: Cause }
 
 pub data Rebuild { drive: Drive, ends: F64, is_after_shelf: Bool = false }

@@ -28,6 +28,12 @@ pub fn Pieces.remove(edit self, drive: Drive) {
   @words[drive / 64] &= ~(u64(1) << (drive % 64))
 }
 
+pub fn Pieces.count(self) -> Int {
+  claim result == range_list(0, max_width).count(drive => @has(drive))
+
+  @count_with(Pieces.empty())
+}
+
 // Returns how many pieces are in this set, the other or both.
 pub fn Pieces.count_with(self, other: Pieces) -> Int {
   claim result == range_list(0, max_width).count(drive => @has(drive) or other.has(drive))
