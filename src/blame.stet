@@ -8,7 +8,7 @@
 // A shelf answers for all of its drives, even one that was already down when it failed. So nothing
 // else on that shelf is blamed, and the faults of a chain never share a drive.
 import ./group { Stripe }
-import ./history { Fault, History, Rebuild }
+import ./history { Fault, FaultKind, History, Rebuild }
 import ./model { Model }
 import ./pieces { Pieces }
 
@@ -16,11 +16,11 @@ import ./pieces { Pieces }
 pub fn is_to_blame(chain: [Fault], stripe: Stripe, history: History) -> Bool {
   model = history.model
   var hit = Pieces.empty(), blamed = 0
-  for is_after_shelf in [true, false] {
+  for kind in [FaultKind.shelf_failure, :failure] {
     for rebuild in history.rebuilds {
-      if rebuild.is_after_shelf != is_after_shelf or hit.has(rebuild.drive) { continue }
+      if rebuild.started_by != kind or hit.has(rebuild.drive) { continue }
       fault = chain.first_where(fault => started(fault, rebuild, model)) else return false
-      if is_after_shelf {
+      if kind == :shelf_failure {
         for drive in model.shelf_start(fault.shelf)..model.shelf_start(fault.shelf + 1) {
           hit.add(drive)
         }
@@ -46,9 +46,13 @@ pub fn is_to_blame(chain: [Fault], stripe: Stripe, history: History) -> Bool {
 
 // The same drive or shelf may have failed at other times too.
 fn started(fault: Fault, rebuild: Rebuild, model: Model) -> Bool {
-  rebuild.ends == fault.time + model.rebuild_time and match fault.kind {
-    :failure => not rebuild.is_after_shelf and rebuild.drive == fault.drive
-    :damage => false
-    :shelf_failure => rebuild.is_after_shelf and model.is_on_shelf(rebuild.drive, fault.shelf)
+  if fault.kind != rebuild.started_by or rebuild.ends != fault.time + model.rebuild_time {
+    return false
+  }
+
+  if fault.kind == :shelf_failure {
+    model.is_on_shelf(rebuild.drive, fault.shelf)
+  } else {
+    rebuild.drive == fault.drive
   }
 }

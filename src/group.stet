@@ -23,12 +23,6 @@ pub fn Group.is_damaged(self, stripe: Stripe, drive: Drive) -> Bool {
 
 pub fn Group.missing_count(self) -> Int { @missing.count() }
 
-// Returns how many of the stripe's damaged pieces are on drives that still work.
-pub fn Group.hidden_count(self, stripe: Stripe) -> Int {
-  damage = @damaged.get(stripe) else return 0
-  @missing.count_with(damage) - @missing_count()
-}
-
 // The rule, one piece at a time.
 pub spec fn Group.is_lost(self, stripe: Stripe) -> Bool {
   range_list(0, max_width).count(drive => @is_missing(drive) or @is_damaged(stripe, drive))
@@ -43,30 +37,8 @@ pub spec fn Group.is_undamaged(self) -> Bool {
   every stripe: Stripe, drive: Drive { not @is_damaged(stripe, drive) }
 }
 
-// Returns a stripe that's now lost, if there is one. Of the damaged stripes it picks the one that
-// was damaged first, whatever its number. The weights in the forcing module rely on that.
-pub fn Group.fail_drive(edit self, drive: Drive) -> Stripe? {
-  claim match result {
-    some(stripe) => @is_lost(stripe)
-    none => @has_no_loss()
-  }
-
-  claim every other: Drive {
-    @is_missing(other) == (other == drive or (old self).is_missing(other))
-  }
-
-  claim identical(self, Group { ..old self, missing: @missing })
-
-  @missing.add(drive)
-  if @missing_count() > @parity { return 0 }
-  for stripe, damage in @damaged {
-    if @missing.count_with(damage) > @parity { return stripe }
-  }
-
-  none
-}
-
-// This is for drives that fail together. Ask `worst_loss` when they're all missing.
+// Drives can fail together, so this doesn't look for a loss. Ask `worst_loss` once they're all
+// missing.
 pub fn Group.mark_missing(edit self, drive: Drive) {
   claim every other: Drive {
     @is_missing(other) == (other == drive or (old self).is_missing(other))
@@ -77,15 +49,23 @@ pub fn Group.mark_missing(edit self, drive: Drive) {
   @missing.add(drive)
 }
 
-// Returns a lost stripe, if there is one. If the missing drives alone lose nothing, it's the one
-// with the most bad pieces, and of those the one that was damaged first.
-pub fn Group.worst_loss(self) -> Stripe? {
+// `hidden` is how many of its damaged pieces are on drives that still work, or 0 if the missing
+// drives alone are enough to lose it.
+pub data LostStripe { stripe: Stripe, hidden: Int }
+
+// Returns the lost stripe with the most bad pieces, if any is lost. A tie goes to the one that was
+// damaged first, whatever its number. The weights in the forcing module rely on that.
+pub fn Group.worst_loss(self) -> LostStripe? {
   claim match result {
-    some(stripe) => @is_lost(stripe)
+    some(lost) => @is_lost(lost.stripe)
     none => @has_no_loss()
   }
 
-  if @missing_count() > @parity { return 0 }
+  // With too many drives missing, every stripe is lost. Stripe 0 stands for them, since every group
+  // has one.
+  missing = @missing_count()
+  if missing > @parity { return LostStripe { stripe: 0, hidden: 0 } }
+
   var worst: Stripe? = none, most_bad = Int(@parity)
   for stripe, damage in @damaged {
     invariant most_bad >= @parity
@@ -99,7 +79,7 @@ pub fn Group.worst_loss(self) -> Stripe? {
     if bad > most_bad { (worst, most_bad) = (stripe, bad) }
   }
 
-  worst
+  LostStripe { stripe: try worst, hidden: most_bad - missing }
 }
 
 // Returns whether the stripe is now lost.

@@ -11,6 +11,12 @@ type TestStripe = Int where 0 <= it < 3
 type TestParity = Int where 0 <= it < 5
 type Step = failure(TestDrive) | damage(TestStripe, TestDrive) | rebuild(TestDrive) | scrub
 
+// Returns the stripe that's lost, if any is.
+fn Group.fail_drive(edit self, drive: Drive) -> Stripe? {
+  @mark_missing(drive)
+  @worst_loss()?.stripe
+}
+
 test "a group agrees with plain lists of its bad pieces" (parity: TestParity, steps: List<Step>) {
   var group = Group.new(parity), missing = Set<TestDrive>(), damaged = Set<(Int, TestDrive)>()
   for step in steps {

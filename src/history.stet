@@ -2,7 +2,7 @@
 // scrubs that fall between them.
 import ./group { Group, Stripe }
 import ./model { Model, Shelf }
-import ./pieces { Drive }
+import ./pieces { Drive, max_width }
 
 pub type FaultKind = failure | damage | shelf_failure
 
@@ -26,7 +26,10 @@ pub data Cause {
 
 pub data Loss { stripe: Stripe, cause: Cause }
 
-pub data Rebuild { drive: Drive, ends: F64, is_after_shelf: Bool = false }
+// A drive goes down by its own failure, or by its shelf's.
+pub type FailureKind = FaultKind where it != :damage
+
+pub data Rebuild { drive: Drive, ends: F64, started_by: FailureKind }
 
 pub type History {
   pub readonly model: Model,
@@ -137,47 +140,47 @@ pub inline fn History.apply(edit self, fault: Fault) -> Outcome {
 
   @repair_until(fault.time)
   match fault.kind {
-    :failure => {
-      if @group.is_missing(fault.drive) { return :no_change }
-      @rebuilds.push_back(Rebuild { drive: fault.drive, ends: fault.time + @model.rebuild_time })
-      stripe = @group.fail_drive(fault.drive) else return :survived
-      @loss(stripe, @rebuilds.size - 1, :failure)
-    }
+    :failure => @fail_drives(fault.drive, fault.drive + 1, :failure)
+    :shelf_failure => @fail_shelf(fault.shelf)
     :damage => {
       if @group.is_missing(fault.drive) { return :no_change }
       if @group.is_damaged(fault.stripe, fault.drive) { return :no_change }
       if not @group.damage_piece(fault.stripe, fault.drive) { return :survived }
-      @loss(fault.stripe, @rebuilds.size, :damage)
+
+      // This spoiled only one piece, so before it exactly `parity` were bad.
+      @loss(fault.stripe, @rebuilds.size, @model.parity - @rebuilds.size, :damage)
     }
-    :shelf_failure => @fail_shelf(fault.shelf)
   }
 }
 
+// This isn't inlined into `apply`, where it would slow down the runs that have no shelves.
 fn History.fail_shelf(edit self, shelf: Shelf) -> Outcome {
   require shelf < @model.shelves
   proved require @has_no_loss()
   claim if result is :lost(loss) { @is_lost(loss.stripe) } else { @has_no_loss() }
   claim @only_took_down(old self, @model.shelf_start(shelf), @model.shelf_start(shelf + 1))
 
-  (missing, is_after_shelf) = (@rebuilds.size, @has_shelf_down())
-  (start, end) = (@model.shelf_start(shelf), @model.shelf_start(shelf + 1))
+  @fail_drives(@model.shelf_start(shelf), @model.shelf_start(shelf + 1), :shelf_failure)
+}
+
+// Takes down the working drives in this range, all at once, and starts their rebuilds.
+inline fn History.fail_drives(edit self, start: Int, end: Int, kind: FailureKind) -> Outcome {
+  proved require @has_no_loss(), 0 <= start <= end <= max_width
+  claim if result is :lost(loss) { @is_lost(loss.stripe) } else { @has_no_loss() }
+  claim @only_took_down(old self, start, end)
+
+  missing = @rebuilds.size
   for drive in start..end {
     invariant @rebuilds.size >= missing and (@rebuilds.size > missing or @has_no_loss())
 
-    if not @group.is_missing(drive) { @take_down_with_shelf(drive) }
+    if @group.is_missing(drive) { continue }
+    @rebuilds.push_back(Rebuild { drive, ends: @now + @model.rebuild_time, started_by: kind })
+    @group.mark_missing(drive)
   }
 
   if @rebuilds.size == missing { return :no_change }
-  stripe = @group.worst_loss() else return :survived
-  damaged = if @rebuilds.size > @model.parity { 0 } else { @group.hidden_count(stripe) }
-  :lost(Loss { stripe, cause: Cause { missing, damaged, last: :shelf_failure, is_after_shelf } })
-}
-
-fn History.take_down_with_shelf(edit self, drive: Drive) {
-  proved require not @group.is_missing(drive)
-
-  @rebuilds.push_back(Rebuild { drive, ends: @now + @model.rebuild_time, is_after_shelf: true })
-  @group.mark_missing(drive)
+  lost = @group.worst_loss() else return :survived
+  @loss(lost.stripe, missing, lost.hidden, kind)
 }
 
 // Whether all that has happened since `before` is that the working drives in this range have just
@@ -200,12 +203,14 @@ spec fn History.only_took_down(self, before: History, start: Int, end: Int) -> B
     }
 }
 
-fn History.has_shelf_down(self) -> Bool { @rebuilds.any(rebuild => rebuild.is_after_shelf) }
+// The `missing` drives that were down before the last fault have the oldest rebuilds.
+fn History.loss(self, stripe: Stripe, missing: Int, damaged: Int, last: FaultKind) -> Outcome {
+  var is_after_shelf = false
+  for at in 0..missing {
+    if @rebuilds[at].started_by == :shelf_failure { is_after_shelf = true }
+  }
 
-// The last fault spoiled only one piece of the stripe, so before it exactly `parity` were bad.
-fn History.loss(self, stripe: Stripe, missing: Int, last: FaultKind) -> Outcome {
-  damaged = @model.parity - missing
-  :lost(Loss { stripe, cause: Cause { missing, damaged, last, is_after_shelf: @has_shelf_down() } })
+  :lost(Loss { stripe, cause: Cause { missing, damaged, last, is_after_shelf } })
 }
 
 inline fn History.repair_until(edit self, time: F64) {
