@@ -31,33 +31,34 @@ table Link     | kind: FaultKind {
 
 // What a chain is made of: how many faults of each sort come before its last, and what that is.
 pub type Pattern {
-  pub readonly failures: Int,
-  damaged: Int,
-  fuller_shelves: Int,
-  other_shelves: Int,
+  pub readonly earlier_failures: Int,
+  earlier_damage: Int,
+  earlier_fuller_shelves: Int,
+  earlier_other_shelves: Int,
   last: Link,
 }
 
-// This includes the last fault.
-fn Pattern.count(self, link: Link) -> Int {
-  earlier = match link {
-    :failure => @failures
-    :damage => @damaged
-    :fuller_shelf => @fuller_shelves
-    :other_shelf => @other_shelves
+fn Pattern.earlier(self, link: Link) -> Int {
+  match link {
+    :failure => @earlier_failures
+    :damage => @earlier_damage
+    :fuller_shelf => @earlier_fuller_shelves
+    :other_shelf => @earlier_other_shelves
   }
-
-  if link == @last { earlier + 1 } else { earlier }
 }
 
-pub fn Pattern.has_damage(self) -> Bool { @count(:damage) > 0 }
-pub fn Pattern.has_shelves(self) -> Bool { @count(:fuller_shelf) + @count(:other_shelf) > 0 }
+fn Pattern.total(self, link: Link) -> Int {
+  @earlier(link) + if link == @last { 1 } else { 0 }
+}
+
+pub fn Pattern.has_damage(self) -> Bool { @total(:damage) > 0 }
+pub fn Pattern.has_shelves(self) -> Bool { @total(:fuller_shelf) + @total(:other_shelf) > 0 }
 
 // Returns the start and the end of the drives that aren't on the chain's shelves.
 fn Pattern.other_drives(self, model: Model) -> (Int, Int) {
   (
-    model.shelf_start(@count(:fuller_shelf)),
-    model.shelf_start(model.shelves - @count(:other_shelf)),
+    model.shelf_start(@total(:fuller_shelf)),
+    model.shelf_start(model.shelves - @total(:other_shelf)),
   )
 }
 
@@ -99,19 +100,19 @@ pub inline fn Forcing.draw(self, edit chain: List<Fault>, edit rng: Rng) -> Patt
 
   // The last fault comes after all of the damage, so it's the latest of that many draws and one.
   var latest = 0.0
-  for _ in 0..=pattern.damaged { latest = max(latest, rng.float()) }
+  for _ in 0..=pattern.earlier_damage { latest = max(latest, rng.float()) }
   since_scrub = latest * period
   end = last_scrub + since_scrub
   if end >= @model.years { return none }
 
   chain.clear()
-  for _ in 0..pattern.failures {
+  for _ in 0..pattern.earlier_failures {
     time = end - rng.float() * rebuild_window(@model)
     if time < 0.0 { return none }
     add_fault(edit chain, time, :failure)
   }
 
-  for _ in 0..pattern.damaged {
+  for _ in 0..pattern.earlier_damage {
     add_fault(edit chain, last_scrub + rng.float() * since_scrub, :damage)
   }
 
@@ -132,13 +133,13 @@ fn Forcing.finish_with_shelves(
   edit chain: List<Fault>,
   edit rng: Rng,
 ) -> Bool {
-  for at in 0..pattern.fuller_shelves + pattern.other_shelves {
+  for at in 0..pattern.earlier_fuller_shelves + pattern.earlier_other_shelves {
     time = end - rng.float() * rebuild_window(@model)
     if time < 0.0 { return false }
-    shelf = if at < pattern.fuller_shelves {
+    shelf = if at < pattern.earlier_fuller_shelves {
       at
     } else {
-      @model.shelves - 1 - (at - pattern.fuller_shelves)
+      @model.shelves - 1 - (at - pattern.earlier_fuller_shelves)
     }
 
     add_fault(edit chain, time, :shelf_failure, u8(shelf))
@@ -146,8 +147,8 @@ fn Forcing.finish_with_shelves(
 
   last_shelf = match pattern.last {
     :failure | :damage => 0
-    :fuller_shelf => pattern.fuller_shelves
-    :other_shelf => @model.shelves - 1 - pattern.other_shelves
+    :fuller_shelf => pattern.earlier_fuller_shelves
+    :other_shelf => @model.shelves - 1 - pattern.earlier_other_shelves
   }
 
   add_fault(edit chain, end, pattern.last.kind, u8(last_shelf))
@@ -187,8 +188,14 @@ fn possible_patterns(model: Model) -> List<Pattern> {
         - other_shelves * drives_hit(model, :other_shelf)
       for damaged in 0..=spare {
         for last in Link.all {
-          failures = max(spare + 1 - drives_hit(model, last), 0) - damaged
-          pattern = Pattern { failures, damaged, fuller_shelves, other_shelves, last }
+          pattern = Pattern {
+            earlier_failures: single_faults_needed(spare, drives_hit(model, last)) - damaged,
+            earlier_damage: damaged,
+            earlier_fuller_shelves: fuller_shelves,
+            earlier_other_shelves: other_shelves,
+            last,
+          }
+
           if pattern.is_possible(model) { patterns.push(pattern) }
         }
       }
@@ -198,11 +205,17 @@ fn possible_patterns(model: Model) -> List<Pattern> {
   patterns
 }
 
+// How many failures and damaged pieces have to come before a last fault that hits this many drives.
+// Together with it, they have to hit one drive more than the `spare` parity. A large shelf may pass
+// that by itself, and then none is needed, so its chain has nothing but shelves.
+fn single_faults_needed(spare: Int, last_hits: Int) -> Int { max(spare + 1 - last_hits, 0) }
+
+// The count of failures is below 0 if there's more damage than the chain needs.
 fn Pattern.is_possible(self, model: Model) -> Bool {
-  @failures >= 0
+  @earlier_failures >= 0
     and (model.damage_rate > 0.0 or not @has_damage())
-    and @count(:fuller_shelf) <= shelves_that_fail(model, :fuller_shelf)
-    and @count(:other_shelf) <= shelves_that_fail(model, :other_shelf)
+    and @total(:fuller_shelf) <= shelves_that_fail(model, :fuller_shelf)
+    and @total(:other_shelf) <= shelves_that_fail(model, :other_shelf)
 }
 
 fn drives_hit(model: Model, link: Link) -> Int {
@@ -228,21 +241,24 @@ fn ln_chain_count(model: Model, pattern: Pattern) -> F64 {
   period = scrub_period(model)
   piece_damage_rate = model.damage_rate / F64(model.stripes)
   (start, end) = pattern.other_drives(model)
-  drive_choices = ln_orderings(end - start, pattern.count(:failure) + pattern.count(:damage))
-    - ln_factorial(pattern.failures)
-    - ln_factorial(pattern.damaged)
+  drive_choices = ln_orderings(end - start, pattern.total(:failure) + pattern.total(:damage))
+    - ln_factorial(pattern.earlier_failures)
+    - ln_factorial(pattern.earlier_damage)
   shelf_choices = ln_shelf_orderings(model, pattern, :fuller_shelf)
     + ln_shelf_orderings(model, pattern, :other_shelf)
-    - ln_factorial(pattern.fuller_shelves)
-    - ln_factorial(pattern.other_shelves)
+    - ln_factorial(pattern.earlier_fuller_shelves)
+    - ln_factorial(pattern.earlier_other_shelves)
   stripe_choices = if pattern.has_damage() { F64(model.stripes).ln() } else { 0.0 }
   window = rebuild_window(model)
-  failures = ln_power(model.failure_rate * window, pattern.failures)
-    + ln_power(model.shelf_rate * window, pattern.fuller_shelves + pattern.other_shelves)
+  failures = ln_power(model.failure_rate * window, pattern.earlier_failures) + ln_power(
+    model.shelf_rate * window,
+    pattern.earlier_fuller_shelves + pattern.earlier_other_shelves,
+  )
 
   // A fraction x into a period, each piece has had x of a period to be damaged in, and the mean of
   // x^n is 1 / (n + 1).
-  damage = ln_power(piece_damage_rate * period, pattern.damaged) - F64(pattern.damaged + 1).ln()
+  damage = ln_power(piece_damage_rate * period, pattern.earlier_damage)
+    - F64(pattern.earlier_damage + 1).ln()
   last_rate = match pattern.last.kind {
     :failure => model.failure_rate
     :damage => piece_damage_rate
@@ -254,7 +270,7 @@ fn ln_chain_count(model: Model, pattern: Pattern) -> F64 {
 }
 
 fn ln_shelf_orderings(model: Model, pattern: Pattern, link: Link) -> F64 {
-  ln_orderings(shelves_that_fail(model, link), pattern.count(link))
+  ln_orderings(shelves_that_fail(model, link), pattern.total(link))
 }
 
 // No fault is older than the group, however slow its rebuilds or rare its scrubs.

@@ -87,7 +87,7 @@ inline fn cause_if_blamed(
   is_blamed = if pattern.has_shelves() {
     blame.is_to_blame(chain, loss.stripe, history)
   } else {
-    loss.cause.missing == pattern.failures
+    loss.cause.missing == pattern.earlier_failures
   }
 
   if is_blamed { loss.cause } else { none }
