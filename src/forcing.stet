@@ -14,7 +14,7 @@
 // heavy trial can be lurking unseen, so a plain count of losses gives a sound confidence interval.
 import random { Rng }
 import ./history { Fault, FaultKind }
-import ./model { Model, Shelf }
+import ./model { Model }
 import ./pieces { Pieces }
 
 // Stripes are interchangeable, so a chain always uses this one. So are shelves of the same size, so
@@ -106,57 +106,50 @@ pub inline fn Forcing.draw(self, edit chain: List<Fault>, edit rng: Rng) -> Patt
   if end >= @model.years { return none }
 
   chain.clear()
-  for _ in 0..pattern.earlier_failures {
-    time = end - rng.float() * rebuild_window(@model)
-    if time < 0.0 { return none }
-    add_fault(edit chain, time, :failure)
-  }
+  for link in Link.all {
+    for nth in 0..pattern.earlier(link) {
+      time = if link == :damage {
+        last_scrub + rng.float() * since_scrub
+      } else {
+        end - rng.float() * rebuild_window(@model)
+      }
 
-  for _ in 0..pattern.earlier_damage {
-    add_fault(edit chain, last_scrub + rng.float() * since_scrub, :damage)
-  }
-
-  // Unless shelves fail, drives are interchangeable too, and the first ones will do.
-  if @model.shelf_rate == 0.0 {
-    add_fault(edit chain, end, pattern.last.kind)
-    return pattern
-  }
-
-  if @finish_with_shelves(pattern, end, edit chain, edit rng) { pattern } else { none }
-}
-
-// Adds the shelves and the last fault. Returns false if a shelf fails before the group's life.
-fn Forcing.finish_with_shelves(
-  self,
-  pattern: Pattern,
-  end: F64,
-  edit chain: List<Fault>,
-  edit rng: Rng,
-) -> Bool {
-  for at in 0..pattern.earlier_fuller_shelves + pattern.earlier_other_shelves {
-    time = end - rng.float() * rebuild_window(@model)
-    if time < 0.0 { return false }
-    shelf = if at < pattern.earlier_fuller_shelves {
-      at
-    } else {
-      @model.shelves - 1 - (at - pattern.earlier_fuller_shelves)
+      if time < 0.0 { return none }
+      chain.push(nth_fault(@model, link, nth, time))
     }
-
-    add_fault(edit chain, time, :shelf_failure, u8(shelf))
   }
 
-  last_shelf = match pattern.last {
-    :failure | :damage => 0
-    :fuller_shelf => pattern.earlier_fuller_shelves
-    :other_shelf => @model.shelves - 1 - pattern.earlier_other_shelves
-  }
-
-  add_fault(edit chain, end, pattern.last.kind, u8(last_shelf))
-  scatter(edit chain, pattern.other_drives(@model), edit rng)
-  true
+  chain.push(nth_fault(@model, pattern.last, pattern.earlier(pattern.last), end))
+  @arrange(pattern, edit chain, edit rng)
+  pattern
 }
 
-// Moves each fault that isn't a shelf's to its own drive in this range, at random.
+// A chain's nth fault of this sort, counting from 0. It has no drive yet.
+inline fn nth_fault(model: Model, link: Link, nth: Int, time: F64) -> Fault {
+  shelf = match link {
+    :failure | :damage => 0
+    :fuller_shelf => nth
+    :other_shelf => model.shelves - 1 - nth
+  }
+
+  Fault { time, kind: link.kind, shelf: u8(shelf), stripe: forced_stripe }
+}
+
+// Puts the chain in order of time, and gives each failure and damaged piece a drive of its own.
+// Either could be done first, but swapping them would change every seed's trials.
+inline fn Forcing.arrange(self, pattern: Pattern, edit chain: List<Fault>, edit rng: Rng) {
+  if @model.shelf_rate == 0.0 {
+    // Drives are interchangeable, so the first ones will do, which is quicker than drawing them.
+    for at, edit fault in chain { fault.drive = at }
+    sort_by_time(edit chain)
+  } else {
+    // It matters which drives share a shelf, so the weight needs every choice to be as likely.
+    sort_by_time(edit chain)
+    scatter(edit chain, pattern.other_drives(@model), edit rng)
+  }
+}
+
+// Gives each fault that isn't a shelf's its own drive in this range, at random.
 fn scatter(edit chain: List<Fault>, drives: (Int, Int), edit rng: Rng) {
   (start, end) = drives
   var used = Pieces.empty()
@@ -168,15 +161,8 @@ fn scatter(edit chain: List<Fault>, drives: (Int, Int), edit rng: Rng) {
   }
 }
 
-// Gives the fault the next drive, and keeps the chain in order. Of equal times, it goes last.
-inline fn add_fault(edit chain: List<Fault>, time: F64, kind: FaultKind, shelf: Shelf = 0) {
-  var at = chain.size
-  chain.push(Fault { time, kind, drive: chain.size, stripe: forced_stripe, shelf })
-  while at > 0 and chain[at - 1].time > time {
-    chain.swap(at - 1, at)
-    at -= 1
-  }
-}
+// Faults at equal times keep their order, so the last one stays last.
+inline fn sort_by_time(edit chain: List<Fault>) { chain.sort_with((a, b) => a.time < b.time) }
 
 fn possible_patterns(model: Model) -> List<Pattern> {
   var patterns = List<Pattern>()
