@@ -141,7 +141,10 @@ pub inline fn History.apply(edit self, fault: Fault) -> Outcome {
   @repair_until(fault.time)
   match fault.kind {
     :failure => @fail_drives(fault.drive, fault.drive + 1, :failure)
-    :shelf_failure => @fail_shelf(fault.shelf)
+    :shelf_failure => {
+      shelf = Int(fault.shelf)
+      @fail_drives(@model.shelf_start(shelf), @model.shelf_start(shelf + 1), :shelf_failure)
+    }
     :damage => {
       if @group.is_missing(fault.drive) { return :no_change }
       if @group.is_damaged(fault.stripe, fault.drive) { return :no_change }
@@ -151,16 +154,6 @@ pub inline fn History.apply(edit self, fault: Fault) -> Outcome {
       @loss(fault.stripe, @rebuilds.size, @model.parity - @rebuilds.size, :damage)
     }
   }
-}
-
-// This isn't inlined into `apply`, where it would slow down the runs that have no shelves.
-fn History.fail_shelf(edit self, shelf: Shelf) -> Outcome {
-  require shelf < @model.shelves
-  proved require @has_no_loss()
-  claim if result is :lost(loss) { @is_lost(loss.stripe) } else { @has_no_loss() }
-  claim @only_took_down(old self, @model.shelf_start(shelf), @model.shelf_start(shelf + 1))
-
-  @fail_drives(@model.shelf_start(shelf), @model.shelf_start(shelf + 1), :shelf_failure)
 }
 
 // Takes down the working drives in this range, all at once, and starts their rebuilds.

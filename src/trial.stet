@@ -1,7 +1,7 @@
 // One simulated life of a group.
 //
-// The `inline`s, here and in the code that this calls, keep the work for shelves out of the way of
-// trials that have none. Time a run without shelves before you change them.
+// The `inline`s, here and in the code that this calls, put a whole trial in one function. Each can
+// be worth several percent, so time runs with shelves and without before you change them.
 import random { Rng }
 import ./blame
 import ./forcing { Forcing, Pattern, forced_stripe }
@@ -9,7 +9,7 @@ import ./history { Cause, Fault, History, Loss }
 import ./model { Model }
 
 // Plays faults at their natural rates, and returns the cause of the first loss, if there is one.
-pub fn natural_trial(model: Model, edit history: History, edit rng: Rng) -> Cause? {
+pub inline fn natural_trial(model: Model, edit history: History, edit rng: Rng) -> Cause? {
   claim (result is none) == history.has_no_loss()
 
   history.restart()
@@ -21,7 +21,7 @@ pub fn natural_trial(model: Model, edit history: History, edit rng: Rng) -> Caus
 // Plays a forced chain of faults among the natural ones, and returns the cause of the group's first
 // loss if that's blamed on exactly this chain. Any other loss belongs to another chain, which has
 // its own share of the weight. `chain` is scratch space.
-pub fn forced_trial(
+pub inline fn forced_trial(
   model: Model,
   forcing: Forcing,
   edit chain: List<Fault>,
