@@ -25,14 +25,11 @@
 
 ### The figures
 - Odds have three significant digits. A range is rounded outward and a target is cut down to three digits, and the verdict goes by those printed figures. A lower end is at most 9.99e-1, since a loss is never certain.
-- The confidence covers all of a run's ranges at once, so listing more plans widens each range. It doesn't change a plan's estimate.
-- A plan with no losses shows `none seen` as its estimate and `unknown` as its lower end.
 - At the defaults, for widths to 40, parity to 6, any spread and shelf rates to 5%, an upper end is within 1.5 times its lower end, in under a second a plan. The widest layouts still finish with a sound range.
 
 ### The report
-- Plans are listed by cost, to the cent. Equally costly ones that differ only in `--per-shelf` keep its order.
+- Costs are compared to the cent. Equally costly plans that differ only in `--per-shelf` keep its order.
 - The table shows `per shelf` as it was given, and the shelves of the whole fleet.
-- A plan shows up to three causes, and leaves out those below 1% of its losses. Their shares have no range of their own, so the counts are shown beside them.
 - In a cause that ends "a shelf fails", the drives down are those from just before it. Damage is named only if the missing drives alone would have lost nothing, and is then the worst stripe's damaged pieces on the drives that still work after the shelf has failed.
 - A cause says "down after a shelf failure" if a shelf took any of those drives down. A drive that was already down when its shelf failed wasn't taken down by it.
 - A warning's rule goes by the plan's figures as the report prints them, with no rounding, so a plan that's exactly at a limit isn't warned of. A figure with over 15 significant digits may be rounded as it's read.
